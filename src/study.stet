@@ -1,0 +1,101 @@
+// The measurements of an aging study, and how they're read from CSV.
+import csv
+import unicode
+
+// A hundred years. A larger month is surely something else, such as a year or a date.
+pub const max_month = 1200
+
+// Within these sizes, a fit's sums of squares can't overflow or vanish.
+const smallest_value = 1e-100
+const largest_value = 1e100
+
+// Months are exact, so that rounding one down never depends on a float's last digit.
+pub type Months = Decimal(4)
+pub type Age = Months where 0 <= it <= max_month, "must be from 0 to 1200"
+
+pub data Measurement { month: Age, value: F64 }
+
+// The months from a first measurement to a last one.
+pub data Span { first: Age, last: Age }
+
+pub data Lot { name: Text, measurements: List<Measurement> } where measurements.size > 0
+
+// The lots are in the order in which the file first names them.
+pub data Study { lots: List<Lot> } where lots.size > 0
+
+pub fn span_of(measurements: [Measurement]) -> Span {
+  require measurements.size > 0
+
+  claim every taken in measurements { result.first <= taken.month <= result.last }
+  claim any taken in measurements { taken.month == result.first }
+  claim any taken in measurements { taken.month == result.last }
+
+  first = measurements.min_by(taken => taken.month) else panic("there's a measurement")
+  last = measurements.max_by(taken => taken.month) else panic("there's a measurement")
+  Span { first: first.month, last: last.month }
+}
+
+pub fn Lot.span(self) -> Span { span_of(@measurements) }
+
+pub fn Study.measurements(self) -> List<Measurement> { @lots.flat_map(lot => lot.measurements) }
+
+// Whether a number can be a measurement or a limit.
+pub fn is_usable(value: F64) -> Bool {
+  value == 0.0 or smallest_value <= value.abs() <= largest_value
+}
+
+pub table Column | expected: Str {
+  lot            | "a name without control characters"
+  month          | "a number from 0 to 1200"
+  value          | "a number that's 0, or from 1e-100 to 1e100 in size"
+}
+
+pub type ReadError = missing_column(Column) | bad_cell(line: Int, column: Column) | no_measurements
+
+pub ReadError is Shown {
+  fn text(self) -> Text {
+    match self {
+      :missing_column(column) => "the first row has no column called {column.name}"
+      :bad_cell(line, column) => "line {line}: the {column.name} must be {column.expected}"
+      :no_measurements => "there are no measurements"
+    }
+  }
+}
+
+// Reads the columns lot, month and value, in any order and case, and ignores any others.
+pub fn Study.from_csv(text: Str) -> Study {
+  var reader = csv.named_reader(text, csv.guess_separator(text))
+  reader.rename_columns(name => name.trim().lower_ascii())
+  for column in Column.all {
+    if not reader.names.any(name => name == column.name) { fail ReadError.missing_column(column) }
+  }
+
+  var by_lot = Map<Text, List<Measurement>>()
+  while reader.next() {
+    name = read_cell(reader, :lot, parse_name)
+    month = read_cell(reader, :month, parse_month)
+    value = read_cell(reader, :value, parse_value)
+    by_lot.get_or_insert(name, []).push(Measurement { month, value })
+  }
+
+  if by_lot.is_empty() { fail ReadError.no_measurements }
+  Study { lots: by_lot.map((name, measurements) => Lot { name, measurements }) }
+}
+
+fn read_cell<T>(reader: csv.Reader, column: Column, parse: fn(Str) -> T?) -> T {
+  cell = reader.get(column.name) else panic("the header was checked")
+  parse(unicode.trim(cell)) else fail ReadError.bad_cell(line: reader.line, column: column)
+}
+
+fn parse_name(cell: Str) -> Text? {
+  if cell.is_empty() or cell.chars.any(c => c.is_unsafe_to_print()) { return none }
+  unicode.nfc(cell)
+}
+
+// A spreadsheet that works out months from dates gives more places than a Months has.
+fn parse_month(cell: Str) -> Age? { Age.of(try Months.from_float(try cell.to_float(), :floor)) }
+
+fn parse_value(cell: Str) -> F64? {
+  value = try cell.to_float()
+  if is_usable(value) { value } else { none }
+}

@@ -1,0 +1,50 @@
+fn rows(study: Study) -> List<Text> {
+  study.lots.flat_map(lot => lot.measurements.map(m => "{lot.name} {F64(m.month)} {m.value}"))
+}
+
+test "rows are grouped by lot, and replicates are kept" {
+  study = Study.from_csv("lot,month,value\nB,6,2\nA,0,3.5\nB,0,-4\nB,6,2\n")
+  expect rows(study) == ["B 6 2", "B 0 -4", "B 6 2", "A 0 3.5"]
+  expect study.lots[0].span() == Span { first: 0, last: 6 }
+}
+
+test "a spreadsheet's export is read" {
+  text = "\u{feff}Value;Tester; LOT ;Month\r\n 2.5 ;Ann;\"A; east\";2.9589041\r\n\r\n"
+  expect rows(Study.from_csv(text)) == ["A; east 2.9589 2.5"]
+}
+
+test "a bad cell is refused with its line and column" {
+  (row, column) = each(
+    (",0,1", Column.lot),
+    ("A\u{1b},0,1", Column.lot),
+    ("A,,1", Column.month),
+    ("A,-0.00001,1", Column.month),
+    ("A,1201,1", Column.month),
+    ("A,0,", Column.value),
+    ("A,0,<1.5", Column.value),
+    ("A,0,NaN", Column.value),
+    ("A,0,1e101", Column.value),
+    ("A,0,1e-101", Column.value),
+  )
+  expect Study.from_csv("lot,month,value\nA,0,1\n{row}\n") fails ReadError.bad_cell(
+    line: 3,
+    column: column,
+  )
+}
+
+expect Study.from_csv("lot,value\nA,1\n") fails ReadError.missing_column(:month)
+expect Study.from_csv("") fails ReadError.missing_column(:lot)
+expect Study.from_csv("lot,month,value\n") fails ReadError.no_measurements
+
+// A decimal comma mustn't be read as the value 2 and a spare cell.
+expect Study.from_csv("lot,month,value\nA,0,2,5\n") fails csv.ParseError { line: 2, .. }
+
+type Name = a | b | c
+
+test "every row reaches its own lot" (written: List<(Name, u8, i16)>) {
+  if written.is_empty() { return }
+  lines = written.map(((lot, month, value)) => "{lot.name},{month},{value}\n")
+  study = Study.from_csv("lot,month,value\n" + lines.join(""))
+  expect rows(study).sorted()
+    == written.map(((lot, month, value)) => "{lot.name} {month} {value}").sorted()
+}
