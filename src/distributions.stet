@@ -1,0 +1,63 @@
+// Fisher's F and Student's t distributions, by way of the incomplete beta function.
+
+// A count of degrees of freedom.
+pub type Freedom = Int where it >= 1
+
+// The chance that an F statistic is at least `f`, which is a test's p-value.
+pub fn f_tail(f: F64, numerator: Freedom, denominator: Freedom) -> F64 {
+  require f >= 0.0
+
+  x = F64(denominator) / (F64(denominator) + F64(numerator) * f)
+  incomplete_beta(x, F64(denominator) / 2.0, F64(numerator) / 2.0)
+}
+
+// The value that t stays below with the given probability.
+pub fn t_quantile(probability: F64, freedom: Freedom) -> F64 {
+  require 0.5 < probability < 1.0
+
+  tail = 1.0 - probability
+  var low = 0.0, high = 1.0
+  while t_tail(high, freedom) > tail { high *= 2.0 }
+  loop {
+    middle = (low + high) / 2.0
+    if middle == low or middle == high { return high }
+    if t_tail(middle, freedom) > tail { low = middle } else { high = middle }
+  }
+}
+
+// The square of t has an F distribution, whose tail holds both of t's.
+fn t_tail(t: F64, freedom: Freedom) -> F64 { f_tail(t * t, 1, freedom) / 2.0 }
+
+// The regularized incomplete beta function, by DLMF 8.17.22. That converges quickly only for an x
+// below the mean, so a larger x is reflected.
+fn incomplete_beta(x: F64, a: F64, b: F64) -> F64 {
+  log_beta = a.ln_gamma() + b.ln_gamma() - (a + b).ln_gamma()
+  front = (a * x.ln() + b * (-x).log1p() - log_beta).exp()
+  if x < (a + 1.0) / (a + b + 2.0) {
+    front / (a * continued_fraction(x, a, b))
+  } else {
+    1.0 - front / (b * continued_fraction(1.0 - x, b, a))
+  }
+}
+
+// Evaluates 1 + d1 / (1 + d2 / (1 + …)) from the front, by Lentz's method.
+fn continued_fraction(x: F64, a: F64, b: F64) -> F64 {
+  var value = 1.0, numerator_ratio = 1.0, denominator_ratio = 0.0
+  for index in 1..100_000 {
+    m = F64(index / 2)
+    factor = if index % 2 == 0 { m * (b - m) } else { -(a + m) * (a + b + m) }
+    term = factor * x / ((a + F64(index - 1)) * (a + F64(index)))
+    numerator_ratio = away_from_zero(1.0 + term / numerator_ratio)
+    denominator_ratio = 1.0 / away_from_zero(1.0 + term * denominator_ratio)
+    change = numerator_ratio * denominator_ratio
+    value *= change
+    if (change - 1.0).abs() < 1e-15 { return value }
+  }
+
+  panic("the fraction converges in about the square root of a + b steps")
+}
+
+// In Lentz's method, a tiny stand-in for a zero divisor cancels at the next step.
+fn away_from_zero(x: F64) -> F64 {
+  if x.abs() < 1e-150 { 1e-150 } else { x }
+}

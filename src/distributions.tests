@@ -1,0 +1,58 @@
+import math { pi }
+
+test "t quantiles match the printed tables" {
+  (probability, freedom, printed) = each(
+    (0.95, 1, 6.3138),
+    (0.95, 2, 2.9200),
+    (0.95, 10, 1.8125),
+    (0.95, 30, 1.6973),
+    (0.975, 5, 2.5706),
+    (0.99, 20, 2.5280),
+    (0.9995, 1, 636.6192),
+    (0.75, 10, 0.6998),
+    (0.975, 10_000_000, 1.9600),
+  )
+  expect (t_quantile(probability, freedom) - printed).abs() < 0.00005
+}
+
+test "F tails match the printed tables" {
+  (f, numerator, denominator, printed) = each(
+    (4.1028, 2, 10, 0.05),
+    (2.7109, 5, 20, 0.05),
+    (4.5097, 3, 30, 0.01),
+    (5.8284, 1, 1, 0.25),
+    (1.0, 100_000, 100_000, 0.5),
+  )
+  expect (f_tail(f, numerator, denominator) - printed).abs() < 0.00001
+}
+
+expect f_tail(0.0, 2, 10) == 1.0
+expect f_tail(F64.infinity(), 2, 10) == 0.0
+
+// With tan² of an angle in place of F, the density is a product of powers of its sine and cosine.
+// This integrates that from `start` to a right angle, by Simpson's rule.
+fn area_from(start: F64, numerator: Int, denominator: Int) -> F64 {
+  steps = 2000
+  width = (pi / 2.0 - start) / F64(steps)
+  var total = 0.0
+  for step in 0..=steps {
+    angle = start + F64(step) * width
+    weight = if step == 0 or step == steps { 1.0 } else if step % 2 == 1 { 4.0 } else { 2.0 }
+    total += weight * angle.sin().powi(numerator - 1) * angle.cos().powi(denominator - 1)
+  }
+
+  total * width / 3.0
+}
+
+type SmallFreedom = Int where 1 <= it <= 200
+
+test "an F tail is the area under the density" (
+  thousandths: u16,
+  numerator: SmallFreedom,
+  denominator: SmallFreedom,
+) {
+  f = F64(thousandths) / 1000.0
+  angle = (f * F64(numerator) / F64(denominator)).sqrt().atan()
+  area = area_from(angle, numerator, denominator) / area_from(0.0, numerator, denominator)
+  expect (f_tail(f, numerator, denominator) - area).abs() < 1e-8
+}
