@@ -1,0 +1,32 @@
+// Studies that the tests share.
+import random
+import ./study { Study }
+
+// Reads rows that are separated by spaces.
+pub fn study_of(rows: Str) -> Study {
+  Study.from_csv("lot,month,value\n" + rows.replace(" ", "\n"))
+}
+
+pub type Level = Int where 0 <= it <= 5
+
+// With so few levels, generated lots often have the same slope, or the same line.
+pub data LotPlan { start: Level, decline: Level, first_pull: Level, extra_pulls: Level }
+
+pub data Plan { first: LotPlan, others: [LotPlan?; 3], noise: Level, seed: u16 }
+
+// Values start from 10 to 12.5, and lose up to 0.2 a month. At the least decline, they rise.
+pub fn Plan.study(self) -> Study {
+  var rng = random.new(@seed), rows = "", lots: List<LotPlan> = [@first]
+  lots.append(@others.filter_map(lot => lot))
+  for index, lot in lots {
+    for pull in 0..3 + lot.extra_pulls {
+      month = F64(lot.first_pull) * 0.5 + F64(pull) * 3.0
+      trend = 10.0 + F64(lot.start) * 0.5 - F64(lot.decline - 1) * 0.05 * month
+      for _ in 0..1 + rng.below(2) {
+        rows.add("L{index},{month},{trend + rng.normal() * 0.1 * F64(1 + @noise * @noise)} ")
+      }
+    }
+  }
+
+  study_of(rows)
+}

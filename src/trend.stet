@@ -1,0 +1,128 @@
+// Least-squares trend lines, and the confidence bands around them.
+import math
+import ./distributions { Freedom }
+import ./study { Measurement, Span, Study, span_of }
+
+// What the lots share: nothing, a slope, or a whole line.
+pub type Model = separate | parallel | pooled
+
+// A line through the mean of the `count` measurements in `span`.
+pub data Line {
+  span: Span,
+  count: Int,
+  mean_month: F64,
+  mean_value: F64,
+  slope: F64,
+  month_spread: F64,  // The sum of squared deviations of all the months that the slope rests on.
+}
+
+pub fn Line.at(self, month: F64) -> F64 { @mean_value + @slope * (month - @mean_month) }
+
+pub fn Line.residual(self, taken: Measurement) -> F64 { taken.value - @at(F64(taken.month)) }
+
+// There's a line for each lot, in the study's order. If the lots are pooled, all are the same.
+pub data Fit { lines: List<Line>, squared_error: F64, freedom: Freedom }
+
+pub fn Fit.variance(self) -> F64 { @squared_error / F64(@freedom) }
+
+// The standard deviation of the measurements around their lines.
+pub fn Fit.scatter(self) -> F64 { @variance().sqrt() }
+
+pub type Unfit = one_month(lot: Text) | too_few | no_scatter
+
+pub Unfit is Shown {
+  fn text(self) -> Text {
+    match self {
+      :one_month(lot) => "lot {lot} was measured at only one month, so it has no trend"
+      :too_few => "two measurements for each lot leave none to estimate the scatter from"
+      :no_scatter => "the values lie exactly on straight lines, so they give no confidence bound"
+    }
+  }
+}
+
+// Scatter below this fraction of the values is only the arithmetic's own rounding.
+const rounding_noise = 1e-12
+
+pub fn fit(study: Study, model: Model) -> Fit {
+  claim if succeeds { result.lines.size == study.lots.size }
+
+  for lot in study.lots {
+    span = lot.span()
+    if span.first == span.last { fail Unfit.one_month(lot: lot.name) }
+  }
+
+  measurements = study.measurements()
+  freedom =
+    Freedom.of(measurements.size - parameter_count(model, study.lots.size)) else fail Unfit.too_few
+  lines = best_lines(study, model)
+  var squared_error = 0.0
+  for index, lot in study.lots {
+    squared_error += lot.measurements.sum(taken => lines[index].residual(taken).powi(2))
+  }
+
+  if squared_error <= measurements.sum(taken => (taken.value * rounding_noise).powi(2)) {
+    fail Unfit.no_scatter
+  }
+
+  Fit { lines, squared_error, freedom }
+}
+
+fn parameter_count(model: Model, lot_count: Size) -> Int {
+  match model {
+    :separate => 2 * lot_count
+    :parallel => lot_count + 1
+    :pooled => 2
+  }
+}
+
+fn best_lines(study: Study, model: Model) -> List<Line> {
+  claim result.size == study.lots.size
+
+  match model {
+    :separate => own_lines(study)
+    :parallel => with_shared_slope(own_lines(study))
+    :pooled => List.filled(study.lots.size, line_through(study.measurements()))
+  }
+}
+
+fn own_lines(study: Study) -> List<Line> { study.lots.map(lot => line_through(lot.measurements)) }
+
+fn line_through(measurements: [Measurement]) -> Line {
+  count = measurements.size
+  mean_month = mean(measurements.map(taken => F64(taken.month)))
+  mean_value = mean(measurements.map(taken => taken.value))
+  months = measurements.map(taken => F64(taken.month) - mean_month)
+  values = measurements.map(taken => taken.value - mean_value)
+  month_spread = math.exact_dot(months, months)
+  slope = math.exact_dot(months, values) / month_spread
+  Line { span: span_of(measurements), count, mean_month, mean_value, slope, month_spread }
+}
+
+fn mean(numbers: [F64]) -> F64 { math.exact_sum(numbers) / F64(numbers.size) }
+
+fn with_shared_slope(lines: [Line]) -> List<Line> {
+  month_spread = lines.sum(line => line.month_spread)
+  slope = lines.sum(line => line.slope * line.month_spread) / month_spread
+  lines.map(line => Line { ..line, slope, month_spread })
+}
+
+pub type Confidence = F64 where 0.5 < it < 1.0, "must be above 0.5 and below 1"
+
+// Each edge of a band is a one-sided confidence bound for the mean.
+pub data Band { line: Line, t_times_scatter: F64 }
+
+pub fn Fit.bands(self, confidence: Confidence) -> List<Band> {
+  claim result.size == @lines.size
+
+  t_times_scatter = distributions.t_quantile(confidence, @freedom) * @scatter()
+  @lines.map(line => Band { line, t_times_scatter })
+}
+
+pub fn Band.lower(self, month: F64) -> F64 { @line.at(month) - @half_width(month) }
+
+pub fn Band.upper(self, month: F64) -> F64 { @line.at(month) + @half_width(month) }
+
+fn Band.half_width(self, month: F64) -> F64 {
+  distance = month - @line.mean_month
+  @t_times_scatter * (1.0 / F64(@line.count) + distance * distance / @line.month_spread).sqrt()
+}
