@@ -1,0 +1,68 @@
+// Decides what the lots may share, by analysis of covariance: first a slope, and then a whole line.
+import ./distributions { Freedom }
+import ./study { Study }
+import ./trend { Fit, Model }
+
+pub type Alpha = F64 where 0.0 < it < 1.0, "must be above 0 and below 1"
+
+// The significance level of each test.
+pub data Levels { slope: Alpha, intercept: Alpha }
+
+// An F test of whether the lots differ. A small p says that they do.
+pub data Comparison { f: F64, numerator: Freedom, denominator: Freedom, p: F64 }
+
+// A decision holds the tests that led to it.
+pub type Decision =
+  | single_lot
+  | separate(slopes: Comparison)
+  | parallel(slopes: Comparison, intercepts: Comparison)
+  | pooled(slopes: Comparison, intercepts: Comparison)
+
+pub fn Decision.model(self) -> Model {
+  claim (result == :pooled) == (self is :pooled(_, _))
+  claim (result == :parallel) == (self is :parallel(_, _))
+
+  match self {
+    :single_lot | :separate(_) => :separate
+    :parallel(_, _) => :parallel
+    :pooled(_, _) => :pooled
+  }
+}
+
+// The lots share all that their p-values allow, and no more.
+pub spec fn Decision.follows(self, levels: Levels) -> Bool {
+  match self {
+    :single_lot => true
+    :separate(slopes) => not slopes.p > levels.slope
+    :parallel(slopes, intercepts) => slopes.p > levels.slope and not intercepts.p > levels.intercept
+    :pooled(slopes, intercepts) => slopes.p > levels.slope and intercepts.p > levels.intercept
+  }
+}
+
+pub fn decide(study: Study, levels: Levels) -> Decision {
+  claim if succeeds { result.follows(levels) }
+  claim if succeeds { (result is :single_lot) == (study.lots.size == 1) }
+
+  if study.lots.size == 1 { return :single_lot }
+  separate = trend.fit(study, :separate)
+  parallel = trend.fit(study, :parallel)
+  slopes = compare(parallel, separate)
+  if not slopes.p > levels.slope { return :separate(slopes) }
+  intercepts = compare(trend.fit(study, :pooled), parallel)
+  if intercepts.p > levels.intercept {
+    :pooled(slopes, intercepts)
+  } else {
+    :parallel(slopes, intercepts)
+  }
+}
+
+// Tests whether the fuller model fits better than the simpler one by more than chance.
+fn compare(simpler: Fit, fuller: Fit) -> Comparison {
+  numerator = simpler.freedom - fuller.freedom
+
+  // If the two fit equally well, rounding can leave the difference just under zero.
+  gain = max(simpler.squared_error - fuller.squared_error, 0.0)
+  f = gain / F64(numerator) / fuller.variance()
+  p = distributions.f_tail(f, numerator, fuller.freedom)
+  Comparison { f, numerator, denominator: fuller.freedom, p }
+}
