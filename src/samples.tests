@@ -1,6 +1,7 @@
 // Studies that the tests share.
 import random
-import ./study { Study }
+import ./study { Span, Study }
+import ./trend { Band, Line }
 
 // Reads rows that are separated by spaces.
 pub fn study_of(rows: Str) -> Study {
@@ -29,4 +30,11 @@ pub fn Plan.study(self) -> Study {
   }
 
   study_of(rows)
+}
+
+// A band whose edges are `flare` × √(9 + month²) from its line.
+pub fn band_of(start: F64, slope: F64, flare: F64 = 0.0) -> Band {
+  span = Span { first: 0, last: 12 }
+  line = Line { span, count: 1, mean_month: 0.0, mean_value: start, slope, month_spread: 9.0 }
+  Band { line, t_times_scatter: 3.0 * flare }
 }

@@ -1,0 +1,68 @@
+// Finds where a confidence bound first crosses the acceptance limit.
+import ./study { max_month }
+import ./trend { Band }
+
+// A lower limit is the least that's acceptable, and an upper limit is the most.
+pub table Side | outside: Str {
+  lower        | "below"
+  upper        | "above"
+}
+
+pub data Limit { side: Side, value: F64 }
+
+pub fn Limit.accepts(self, value: F64) -> Bool {
+  match @side {
+    :lower => value >= @value
+    :upper => value <= @value
+  }
+}
+
+// The edge of the band that faces the limit.
+pub fn Limit.bound(self, band: Band, month: F64) -> F64 {
+  match @side {
+    :lower => band.lower(month)
+    :upper => band.upper(month)
+  }
+}
+
+// The search tries every hundredth of a month, as far as any extension could reach. Unlike solving
+// for a root, that has no special case for a flat or rising trend, and can't land past the limit.
+pub const steps_per_month = 100
+pub const horizon_months = 2 * max_month
+const last_step = horizon_months * steps_per_month
+
+pub type Step = Int where 0 <= it <= last_step
+
+pub fn month_at(step: Int) -> F64 { F64(step) / F64(steps_per_month) }
+
+pub spec fn is_within(band: Band, limit: Limit, step: Int) -> Bool {
+  match limit.side {
+    :lower => band.lower(month_at(step)) >= limit.value
+    :upper => band.upper(month_at(step)) <= limit.value
+  }
+}
+
+// `after` holds the last step before the bound leaves the limit, so it's rounded down.
+pub type Crossing = at_start | after(Step) | not_found
+
+// The number of steps, from month 0, at which the bound is within the limit.
+pub fn Crossing.safe_steps(self) -> Int {
+  match self {
+    :at_start => 0
+    :after(step) => step + 1
+    :not_found => last_step + 1
+  }
+}
+
+pub fn first_crossing(band: Band, limit: Limit) -> Crossing {
+  claim every step in 0..result.safe_steps() { is_within(band, limit, step) }
+  claim result is :not_found or not is_within(band, limit, result.safe_steps())
+
+  for step in 0..last_step + 1 {
+    if not limit.accepts(limit.bound(band, month_at(step))) {
+      return if step == 0 { :at_start } else { :after(step - 1) }
+    }
+  }
+
+  :not_found
+}
