@@ -1,0 +1,106 @@
+// Turns the lots' confidence bounds and the allowed extension into whole months.
+import ./crossing { Crossing, Limit, first_crossing, is_within, month_at, steps_per_month }
+import ./study { Age, Months }
+import ./trend { Band }
+
+type Ratio = Decimal(4)
+pub type Factor = Ratio where 1 <= it <= 1000, "must be from 1 to 1000"
+
+// A shelf life may be at most `months` longer than the data, and at most `factor` times as long.
+pub data Extension { months: Age, factor: Factor }
+
+spec fn Extension.allows(self, whole_months: Int, data_end: Age) -> Bool {
+  whole_months * 10_000 <= data_end.units + @months.units
+    and whole_months * 10_000 * 10_000 <= data_end.units * @factor.units
+}
+
+// The furthest month that may be claimed from data that ends at `data_end`.
+fn Extension.cap(self, data_end: Age) -> Months {
+  claim data_end <= result <= data_end + @months
+  claim @allows(result.to_int(:floor), data_end)
+  claim not @allows(result.to_int(:floor) + 1, data_end)
+
+  scaled = data_end.mul(@factor, :floor) else panic("both have small ranges")
+  min(data_end + @months, scaled)
+}
+
+pub type LimitedBy = bound | extension
+
+pub data ShelfLife {
+  months: Int,
+  limited_by: LimitedBy,
+  cap: Months,
+  crossings: List<Crossing>,  // One for each lot.
+  worst: Size,                // The lot whose bound crosses first.
+}
+
+pub fn ShelfLife.first_crossing(self) -> Crossing { @crossings[@worst] }
+
+// `bands` has one for each lot.
+pub fn estimate(bands: [Band], limit: Limit, data_end: Age, extension: Extension) -> ShelfLife {
+  require bands.size > 0
+
+  // No lot's bound is outside the limit during the shelf life.
+  claim result.months >= 0
+  claim if result.months > 0 {
+    every band in bands {
+      every step in 0..=result.months * steps_per_month { is_within(band, limit, step) }
+    }
+  }
+
+  claim extension.allows(result.months, data_end)
+
+  // One more month would break the rule that's given as the reason.
+  claim match result.limited_by {
+    :extension => not extension.allows(result.months + 1, data_end)
+    :bound => result.first_crossing().safe_steps() <= (result.months + 1) * steps_per_month
+      and not is_within(bands[result.worst], limit, result.first_crossing().safe_steps())
+  }
+
+  // No lot crosses before the one that's called the worst.
+  claim every band in bands {
+    every step in 0..result.first_crossing().safe_steps() { is_within(band, limit, step) }
+  }
+
+  crossings = bands.map(band => first_crossing(band, limit))
+  worst = worst_lot(bands, crossings, limit)
+  cap = extension.cap(data_end)
+  allowed = cap.to_int(:floor)
+  if whole_months_before(crossings[worst]) is some(months) and months <= allowed {
+    ShelfLife { months, limited_by: :bound, cap, crossings, worst }
+  } else {
+    ShelfLife { months: allowed, limited_by: :extension, cap, crossings, worst }
+  }
+}
+
+fn whole_months_before(crossing: Crossing) -> Int? {
+  match crossing {
+    :at_start => 0
+    :after(step) => step / steps_per_month
+    :not_found => none
+  }
+}
+
+// Of lots that cross at the same step, the worst is the one that's furthest outside the limit.
+fn worst_lot(bands: [Band], crossings: [Crossing], limit: Limit) -> Size {
+  require crossings.size > 0
+
+  claim result < crossings.size
+  claim every other in crossings { crossings[result].safe_steps() <= other.safe_steps() }
+
+  var worst: Size = 0
+  for index, candidate in crossings {
+    invariant worst < crossings.size
+    invariant every done in 0..index {
+      crossings[worst].safe_steps() <= crossings[done].safe_steps()
+    }
+
+    steps = candidate.safe_steps()
+    fewest = crossings[worst].safe_steps()
+    to_beat = Limit { ..limit, value: limit.bound(bands[worst], month_at(steps)) }
+    is_further_out = not to_beat.accepts(limit.bound(bands[index], month_at(steps)))
+    if steps < fewest or (steps == fewest and is_further_out) { worst = index }
+  }
+
+  worst
+}
