@@ -1,5 +1,9 @@
 // Studies that the tests share.
 import random
+import ./crossing { Limit }
+import ./evidence { Criteria }
+import ./pooling { Levels }
+import ./shelf_life { Extension }
 import ./study { Span, Study }
 import ./trend { Band, Line }
 
@@ -37,4 +41,14 @@ pub fn band_of(start: F64, slope: F64, flare: F64 = 0.0) -> Band {
   span = Span { first: 0, last: 12 }
   line = Line { span, count: 1, mean_month: 0.0, mean_value: start, slope, month_spread: 9.0 }
   Band { line, t_times_scatter: 3.0 * flare }
+}
+
+// The usual thresholds, with a lower limit.
+pub fn at_least(value: F64) -> Criteria {
+  Criteria {
+    limit: Limit { side: :lower, value },
+    confidence: 0.95,
+    levels: Levels { slope: 0.25, intercept: 0.25 },
+    extension: Extension { months: 12, factor: 2 },
+  }
 }

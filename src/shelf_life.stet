@@ -3,13 +3,13 @@ import ./crossing { Crossing, Limit, first_crossing, is_within, month_at, steps_
 import ./study { Age, Months }
 import ./trend { Band }
 
-type Ratio = Decimal(4)
+pub type Ratio = Decimal(4)
 pub type Factor = Ratio where 1 <= it <= 1000, "must be from 1 to 1000"
 
 // A shelf life may be at most `months` longer than the data, and at most `factor` times as long.
 pub data Extension { months: Age, factor: Factor }
 
-spec fn Extension.allows(self, whole_months: Int, data_end: Age) -> Bool {
+pub spec fn Extension.allows(self, whole_months: Int, data_end: Age) -> Bool {
   whole_months * 10_000 <= data_end.units + @months.units
     and whole_months * 10_000 * 10_000 <= data_end.units * @factor.units
 }

@@ -1,0 +1,64 @@
+// The whole analysis of a study. The report and the figure only present what it finds.
+import ./crossing { Limit, is_within, steps_per_month }
+import ./pooling { Decision, Levels }
+import ./shelf_life { Extension, ShelfLife, estimate }
+import ./study { Lot, Study }
+import ./trend { Band, Confidence, Fit }
+
+// What the user decides before the analysis.
+pub data Criteria { limit: Limit, confidence: Confidence, levels: Levels, extension: Extension }
+
+pub data Evidence {
+  study: Study,
+  criteria: Criteria,
+  decision: Decision,
+  fit: Fit,
+  bands: List<Band>,  // One for each lot.
+  youngest: Size,     // The lot whose data ends first. The extension counts from there.
+  shelf_life: ShelfLife,
+}
+
+pub fn Evidence.is_pooled(self) -> Bool { @decision.model() == :pooled }
+
+pub fn Evidence.worst_lot(self) -> read Lot { @study.lots[@shelf_life.worst] }
+
+pub fn Evidence.youngest_lot(self) -> read Lot { @study.lots[@youngest] }
+
+pub fn analyze(study: Study, criteria: Criteria) -> Evidence {
+  // Each lot has a band, from the model that the tests allow.
+  claim if succeeds { result.decision.follows(criteria.levels) }
+  claim if succeeds {
+    identical(result.fit, trend.fit(study, result.decision.model()))
+  }
+
+  claim if succeeds {
+    identical(result.bands, result.fit.bands(criteria.confidence))
+  }
+
+  claim if succeeds { result.bands.size == study.lots.size }
+
+  // The shelf life is the most whole months that every lot supports.
+  claim if succeeds {
+    is_supported(result.shelf_life.months, study, result.bands, criteria)
+  }
+
+  claim if succeeds {
+    not is_supported(result.shelf_life.months + 1, study, result.bands, criteria)
+  }
+
+  decision = pooling.decide(study, criteria.levels)
+  fit = trend.fit(study, decision.model())
+  bands = fit.bands(criteria.confidence)
+  youngest = study.lots.find_min_by(lot => lot.span().last) else panic("a study has a lot")
+  data_end = study.lots[youngest].span().last
+  life = estimate(bands, criteria.limit, data_end, criteria.extension)
+  Evidence { study, criteria, decision, fit, bands, youngest, shelf_life: life }
+}
+
+// A shelf life of 0 promises nothing, so it needs no bound to be within the limit.
+spec fn is_supported(months: Int, study: Study, bands: [Band], criteria: Criteria) -> Bool {
+  (every lot in study.lots { criteria.extension.allows(months, lot.span().last) })
+    and (months == 0 or every band in bands {
+      every step in 0..=months * steps_per_month { is_within(band, criteria.limit, step) }
+    })
+}

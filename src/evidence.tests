@@ -1,0 +1,65 @@
+import ./distributions
+import ./samples { Level, Plan, at_least, study_of }
+import ./study { Measurement }
+import ./textbook { Regression, regress }
+
+fn differs(simpler: Regression, fuller: Regression) -> Bool {
+  extra = simpler.freedom - fuller.freedom
+  f = (simpler.squared_error / fuller.squared_error - 1.0) * F64(fuller.freedom) / F64(extra)
+  extra > 0 and distributions.f_tail(f, extra, fuller.freedom) <= 0.25
+}
+
+// The spec's steps, with the usual thresholds, a month at a time.
+fn expected_months(study: Study, least: F64) -> Int {
+  var chosen = regress(study, :separate)
+  for model in [trend.Model.parallel, trend.Model.pooled] {
+    if differs(regress(study, model), chosen) { break }
+    chosen = regress(study, model)
+  }
+
+  t = distributions.t_quantile(0.95, chosen.freedom)
+  var month = 0
+  loop {
+    x = F64(month)
+    for index, lot in study.lots {
+      is_allowed = lot.measurements.any(m => x <= F64(m.month) + 12.0 and x <= F64(m.month) * 2.0)
+      bound = chosen.mean(index, x) - t * chosen.standard_error(index, x)
+      if not is_allowed or bound < least { return max(month - 1, 0) }
+    }
+
+    month += 1
+  }
+}
+
+test "the shelf life matches a plain model" (plan: Plan, level: Level) {
+  least = 7.0 + F64(level) * 0.5
+  expect analyze(plan.study(), at_least(least)).shelf_life.months
+    == expected_months(plan.study(), least)
+}
+
+test "mirroring the values and reversing the rows changes nothing" (plan: Plan) {
+  lots = plan.study().lots.reversed().map(lot => Lot {
+    name: lot.name,
+    measurements: lot.measurements.reversed().map(m => Measurement { ..m, value: -m.value }),
+  })
+
+  mirrored = analyze(
+    Study { lots },
+    Criteria { ..at_least(0.0), limit: Limit { side: :upper, value: -8.5 } },
+  )
+  original = analyze(plan.study(), at_least(8.5))
+  expect mirrored.decision.model() == original.decision.model()
+  expect mirrored.shelf_life.months == original.shelf_life.months
+  expect mirrored.shelf_life.crossings.reversed() == original.shelf_life.crossings
+}
+
+test "a stricter limit or more confidence never lengthens the shelf life" (plan: Plan) {
+  stricter = each(at_least(9.0), Criteria { ..at_least(8.5), confidence: 0.99 })
+  expect analyze(plan.study(), stricter).shelf_life.months
+    <= analyze(plan.study(), at_least(8.5)).shelf_life.months
+}
+
+test "a young lot limits the extension, even when it's pooled" {
+  found = analyze(study_of("A,0,10 A,12,10.1 A,24,9.9 B,0,10 B,3,10"), at_least(5.0))
+  expect found.is_pooled() and found.youngest_lot().name == "B" and found.shelf_life.months == 6
+}
