@@ -1,0 +1,161 @@
+// Explains the evidence in sentences, which the report and the figure share.
+import ./crossing { Step, month_at }
+import ./evidence { Evidence }
+import ./numerals { significant }
+import ./pooling { Comparison }
+
+// One step of an explanation.
+pub data Finding { summary: Text, detail: Text }
+
+pub data Section { heading: Text, findings: List<Finding> }
+
+pub fn headline(evidence: Evidence) -> Text {
+  months = evidence.shelf_life.months
+  if months == 0 { return "No shelf life is supported" }
+  "Shelf life: {months.with_noun("month", "months")}"
+}
+
+// Says in one sentence what set the result.
+pub fn reason(evidence: Evidence) -> Text {
+  if evidence.shelf_life.limited_by == :extension {
+    return "Set by the allowed extension beyond the data."
+  }
+
+  name = evidence.worst_lot().name
+  match evidence.decision {
+    :single_lot => "Set by the confidence bound of lot {name}."
+    :pooled(_, _) => "Set by the confidence bound of the pooled lots."
+    :separate(_) | :parallel(_, _) =>
+      "The lots cannot be pooled, so it is set by the worst lot, {name}."
+  }
+}
+
+pub fn with_unit(number: Str, unit: Str?) -> Text {
+  if unit is some(name) { "{number} {name}" } else { number }
+}
+
+pub fn sections(evidence: Evidence, unit: Str?) -> List<Section> {
+  [
+    Section { heading: "Pooling decision", findings: pooling_findings(evidence) },
+    Section {
+      heading: "From bound to shelf life",
+      findings: [crossing_finding(evidence, unit), cap_finding(evidence), result_finding(evidence)],
+    },
+  ]
+}
+
+fn pooling_findings(evidence: Evidence) -> List<Finding> {
+  levels = evidence.criteria.levels
+  match evidence.decision {
+    :single_lot => [Finding { summary: "Nothing to pool", detail: "There is only one lot." }]
+    :separate(slopes) => [
+      test_finding("a slope", slopes, levels.slope),
+      Finding {
+        summary: "Can the lots share a whole line? Not tested",
+        detail: "Lots whose slopes differ cannot share a line.",
+      },
+      Finding {
+        summary: "Not pooled: separate lines",
+        detail: "Each lot keeps its own slope and intercept, and the worst lot counts.",
+      },
+    ]
+    :parallel(slopes, intercepts) => [
+      test_finding("a slope", slopes, levels.slope),
+      test_finding("a whole line", intercepts, levels.intercept),
+      Finding {
+        summary: "Not pooled: parallel lines",
+        detail: "The lots age alike but start at different levels, so the worst lot counts.",
+      },
+    ]
+    :pooled(slopes, intercepts) => [
+      test_finding("a slope", slopes, levels.slope),
+      test_finding("a whole line", intercepts, levels.intercept),
+      Finding {
+        summary: "Pooled: one line",
+        detail: "Neither test found a difference, so one line is fitted to all the lots.",
+      },
+    ]
+  }
+}
+
+fn test_finding(shared: Str, test: Comparison, level: F64) -> Finding {
+  (answer, relation) = if test.p > level { ("Yes", "above") } else { ("No", "not above") }
+  statistic = "F({test.numerator}, {test.denominator}) = {test.f.to_fixed(2)}"
+  p = numerals.p_value(test.p, level)
+  Finding {
+    summary: "Can the lots share {shared}? {answer}",
+    detail: "{statistic} and {p}, which is {relation} the threshold of {level}.",
+  }
+}
+
+fn crossing_finding(evidence: Evidence, unit: Str?) -> Finding {
+  side = evidence.criteria.limit.side
+  confidence = numerals.percent(evidence.criteria.confidence)
+  bound = "The one-sided {confidence} {side.name} confidence bound for the mean"
+  owner = if evidence.is_pooled() { "the pooled lots" } else { "lot {evidence.worst_lot().name}" }
+  limit = "the limit of {with_unit("{evidence.criteria.limit.value}", unit)}"
+  match evidence.shelf_life.first_crossing() {
+    :at_start => Finding {
+      summary: "First crossing: at the start",
+      detail: "{bound} of {owner} is already {side.outside} {limit} at month 0.",
+    }
+    :after(step) => Finding {
+      summary: "First crossing: {numerals.crossing_months(step)}",
+      detail: "{bound} of {owner} goes {side.outside} {limit}, {placing(evidence, step)}.",
+    }
+    :not_found => Finding {
+      summary: "First crossing: none within {crossing.horizon_months / 12} years",
+      detail: "{bound} stays within {limit} for every lot.",
+    }
+  }
+}
+
+fn placing(evidence: Evidence, step: Step) -> Text {
+  span = evidence.bands[evidence.shelf_life.worst].line.span
+  is_measured = F64(span.first) <= month_at(step) < F64(span.last)
+  if is_measured { "within the measured months" } else { "in a projected stretch" }
+}
+
+fn cap_finding(evidence: Evidence) -> Finding {
+  lot = evidence.youngest_lot()
+  end = lot.span().last
+  ends_together = evidence.study.lots.all(other => other.span().last == end)
+  subject = if ends_together { "The data" } else { "The shortest record, for lot {lot.name}," }
+  extension = evidence.criteria.extension
+  Finding {
+    summary: "Extension cap: {numerals.months(evidence.shelf_life.cap)}",
+    detail: "{subject} ends at month {F64(end)}. The shelf life may go at most "
+      + "{numerals.months(extension.months)} beyond that, and be at most "
+      + "{F64(extension.factor)} times as long.",
+  }
+}
+
+fn result_finding(evidence: Evidence) -> Finding {
+  Finding {
+    summary: headline(evidence),
+    detail: "The earlier of the two is rounded down to whole months.",
+  }
+}
+
+// What a reader should know that the result doesn't show.
+pub fn cautions(evidence: Evidence) -> List<Text> {
+  var found = List<Text>()
+  limit = evidence.criteria.limit
+  outside = evidence.study.measurements().filter(taken => not limit.accepts(taken.value))
+  if outside.min_by(taken => taken.month) is some(earliest) {
+    found.push(
+      "{outside.size.with_noun("measurement is", "measurements are")} {limit.side.outside} the "
+        + "limit, starting at month {F64(earliest.month)}. The bound is for the mean, and does not "
+        + "cover single packages."
+    )
+  }
+
+  if evidence.study.lots.size == 1 { found.push("One lot cannot show how much lots vary.") }
+  found
+}
+
+pub fn scatter_note(evidence: Evidence, unit: Str?) -> Text {
+  scatter = with_unit(significant(evidence.fit.scatter(), 4), unit)
+  "Least-squares lines. The bands use one residual standard deviation from all the data: "
+    + "{scatter}, with {evidence.fit.freedom.with_noun("degree", "degrees")} of freedom."
+}
