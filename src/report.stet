@@ -1,0 +1,58 @@
+// The evidence as plain text.
+import unicode
+import unicode/wrapping
+import ./evidence { Evidence }
+import ./numerals { significant }
+import ./wording
+
+const line_width = 80.0
+
+pub fn render(evidence: Evidence, unit: Str?) -> Text {
+  var text = paragraph(wording.headline(evidence)) + paragraph(wording.reason(evidence))
+  for caution in wording.cautions(evidence) { text += paragraph("Caution: {caution}") }
+  for section in wording.sections(evidence, unit) {
+    text += "\n{section.heading}\n"
+    for finding in section.findings {
+      text += paragraph(finding.summary, indent: "  ") + paragraph(finding.detail, indent: "    ")
+    }
+  }
+
+  lots = unicode.format_table(lot_table(evidence), [:left, :right, :right, :right, :right, :right])
+  "{text}\n{lots}\n{paragraph(wording.scatter_note(evidence, unit))}"
+}
+
+// A row of headings, and then a row for each lot.
+pub fn lot_table(evidence: Evidence) -> List<List<Text>> {
+  var rows: List<List<Text>> = [
+    ["Lot", "Points", "Months", "Intercept", "Slope/month", "First crossing"],
+  ]
+  for index, lot in evidence.study.lots {
+    line = evidence.bands[index].line
+    span = lot.span()
+    crossing = match evidence.shelf_life.crossings[index] {
+      :at_start => "at the start"
+      :after(step) => numerals.crossing_months(step)
+      :not_found => "none"
+    }
+
+    rows.push([
+      lot.name,
+      "{lot.measurements.size}",
+      "{F64(span.first)} to {F64(span.last)}",
+      significant(line.at(0.0), 5),
+      significant(line.slope, 4),
+      crossing,
+    ])
+  }
+
+  rows
+}
+
+fn paragraph(text: Str, indent: Str = "") -> Text {
+  lines = wrapping.at_spaces(
+    text,
+    line_width - F64(indent.size),
+    word => F64(unicode.display_width(word)),
+  )
+  lines.map(line => "{indent}{line}\n").join("")
+}
