@@ -45,6 +45,14 @@ pub spec fn is_within(band: Band, limit: Limit, step: Int) -> Bool {
 // `after` holds the last step before the bound leaves the limit, so it's rounded down.
 pub type Crossing = at_start | after(Step) | not_found
 
+pub fn Crossing.month(self) -> F64? {
+  match self {
+    :at_start => 0.0
+    :after(step) => month_at(step)
+    :not_found => none
+  }
+}
+
 // The number of steps, from month 0, at which the bound is within the limit.
 pub fn Crossing.safe_steps(self) -> Int {
   match self {

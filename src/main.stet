@@ -1,9 +1,11 @@
 // The command: its options, its files and its exit codes.
 import cli
+import error
 import io
 import system
 import ./crossing { Limit, Side }
-import ./evidence { Criteria, analyze }
+import ./evidence { Criteria, Evidence, analyze }
+import ./figure { Labels }
 import ./pooling { Alpha, Levels }
 import ./report
 import ./shelf_life { Extension, Factor }
@@ -12,20 +14,23 @@ import ./trend { Confidence }
 
 type LimitValue = F64 where is_usable(it), "must be 0, or from 1e-100 to 1e100 in size"
 
-// Finds the shelf life that aging tests support.
+// Plots aging tests as SVG, and finds the shelf life that they support.
 data Options {
-  file: cli.FileOrDash,           // CSV with the columns lot, month and value
-  limit: LimitValue,              // the acceptance limit
-  side: Side = :lower,            // whether that's a lower or an upper limit
-  confidence: Confidence = 0.95,  // of the one-sided bound for the mean
-  slope_alpha: Alpha = 0.25,      // lots share a slope if p is above this
-  intercept_alpha: Alpha = 0.25,  // and then a whole line if p is above this
-  max_extension: Age = 12,        // the most months allowed beyond the data
-  max_factor: Factor = 2,         // the longest shelf life, as a multiple of the data
-  unit: Text?,                    // of the values and the limit
+  file: cli.FileOrDash,                 // CSV with the columns lot, month and value
+  limit: LimitValue,                    // the acceptance limit
+  side: Side = :lower,                  // whether that's a lower or an upper limit
+  confidence: Confidence = 0.95,        // of the one-sided bound for the mean
+  slope_alpha: Alpha = 0.25,            // lots share a slope if p is above this
+  intercept_alpha: Alpha = 0.25,        // and then a whole line if p is above this
+  max_extension: Age = 12,              // the most months allowed beyond the data
+  max_factor: Factor = 2,               // the longest shelf life, as a multiple of the data
+  unit: Text?,                          // of the values and the limit
+  quantity: Text = "Seal strength",     // what was measured
+  title: Text = "Shelf life evidence",  // the figure's title
+  out: cli.File?,                       // save the SVG here, and print a report in its place
 }
 
-Options is cli.Cli { file as "FILE", side as "--side" }
+Options is cli.Cli { file as "FILE", side as "--side", out as "-o --out" }
 
 fn Options.criteria(self) -> Criteria {
   Criteria {
@@ -44,19 +49,31 @@ table Problem | exit_code: u8 {
 
 type Failure { problem: Problem, message: Text }
 
-fn run(options: Options) {
-  input = io.reader_or_stdin(options.file.path()).read_all() catch e {
-    fail Failure { problem: :bad_command, message: "{e}" }
+fn read_input(options: Options) -> List<u8> {
+  source = options.file.path()
+  if source is some(path) and options.out is some(out) and io.is_same_file(path, out.path()) {
+    fail error.other("--out would overwrite the measurements")
   }
+
+  io.reader_or_stdin(source).read_all()
+}
+
+fn write_output(found: Evidence, options: Options) {
+  labels = Labels { title: options.title, quantity: options.quantity, unit: options.unit }
+  picture = figure.render(found, labels)
+  io.save_or_print(options.out?.path(), add => add(picture))
+  if options.out is not none { io.write_stdout(report.render(found, options.unit)) }
+}
+
+fn run(options: Options) {
+  input = read_input(options) catch e { fail Failure { problem: :bad_command, message: "{e}" } }
 
   text = input.utf8() else fail Failure { problem: :bad_data, message: "the data isn't UTF-8" }
   found = analyze(Study.from_csv(text), options.criteria()) catch e {
     fail Failure { problem: :bad_data, message: "{e}" }
   }
 
-  io.write_stdout(report.render(found, options.unit)) catch e {
-    fail Failure { problem: :lost_output, message: "{e}" }
-  }
+  write_output(found, options) catch e { fail Failure { problem: :lost_output, message: "{e}" } }
 }
 
 fn main() -> u8 {

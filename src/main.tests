@@ -1,5 +1,5 @@
 // These tests run the real main on a simulated machine.
-import server/scenarios { CommandResult, run_command }
+import server/scenarios { CommandResult, check_all_or_nothing, read_file, run_command }
 
 const pooled: Str = embed "../examples/pooled.csv"
 const parallel: Str = embed "../examples/parallel.csv"
@@ -17,8 +17,10 @@ fn with_examples(scene: fn()) {
 
 test "the whole report, from a file or from standard input" with scenarios {
   with_examples(() => {
-    expect run_command("{each("separate", "-")} --limit 1.5 --unit 'N/15 mm'", input: separate)
-      == CommandResult { stdout: separate_report }
+    expect run_command(
+      "{each("separate", "-")} --limit 1.5 --unit 'N/15 mm' -o plot.svg",
+      input: separate,
+    ) == CommandResult { stdout: separate_report }
   })
 }
 
@@ -33,7 +35,9 @@ test "each threshold reaches the analysis" with scenarios {
     ("parallel --limit 1.5", "Shelf life: 26 months"),
     ("parallel --limit 1.5 --confidence 0.999", "Shelf life: 23 months"),
   )
-  with_examples(() => { expect run_command(arguments).stdout.contains(expected) })
+  with_examples(() => {
+    expect run_command("{arguments} -o plot.svg").stdout.contains(expected)
+  })
 }
 
 test "a threshold that's missing or out of range is refused" with scenarios {
@@ -68,4 +72,35 @@ test "a missing file is named" with scenarios {
     expect run_command("x --limit 1")
       == CommandResult { exit_code: 2, stderr: "shelf-life: \"x\": no such file or folder\n" }
   })
+}
+
+test "the SVG is printed unless it's saved" with scenarios {
+  with_examples(() => {
+    printed = run_command("pooled --limit 1.5").stdout
+    expect printed.starts_with("<svg ") and printed.ends_with("</svg>\n")
+    expect run_command("pooled --limit 1.5 -o plot.svg").exit_code == 0
+    expect read_file("plot.svg") == printed
+  })
+}
+
+test "the measurements are never overwritten" with scenarios {
+  with_examples(() => {
+    expect run_command("pooled --limit 1.5 -o ./pooled") == CommandResult {
+      exit_code: 2,
+      stderr: "shelf-life: --out would overwrite the measurements\n",
+    }
+
+    expect read_file("pooled") == pooled
+  })
+}
+
+test "a figure that can't be saved gets no report" with scenarios {
+  with_examples(() => {
+    expect run_command("pooled --limit 1.5 -o no/plot.svg")
+      is CommandResult { exit_code: 3, stdout: "", .. }
+  })
+}
+
+test "whatever fails, the figure is saved whole or not at all" with scenarios {
+  with_examples(() => check_all_or_nothing("pooled --limit 1.5 -o plot.svg"))
 }

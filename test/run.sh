@@ -19,8 +19,9 @@ expect_text() {
 }
 
 printf 'lot,month,value\nA,0,9\nA,0,11\nA,4,7\nA,4,9\n' > small.csv
-expect_exit 0 "$PROGRAM" small.csv --limit 5
+expect_exit 0 "$PROGRAM" small.csv --limit 5 -o small.svg
 expect_text out 'Shelf life: 4 months'
+expect_text small.svg 'Shelf life: 4 months'
 
 expect_exit 2 "$PROGRAM" missing --limit 5
 expect_text err 'no such file or folder'

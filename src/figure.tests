@@ -1,0 +1,130 @@
+// These tests read the finished SVG, and measure its shapes against its own labeled axes.
+import html
+import ./evidence { analyze }
+import ./panel { lot_color }
+import ./samples { Plan, at_least }
+import ./svg { Point }
+
+// An element, with the classes of the groups around it, and its points on the page.
+data Drawn { tag: html.Tag, classes: List<Text>, points: List<Point>, words: Text = "" }
+
+fn Drawn.get(self, name: Str) -> Str { @tag.get(name) else panic("no such attribute") }
+
+fn point_of(pair: Str, separator: Str) -> Point {
+  numbers =
+    pair.split_text(separator).map(part => part.to_float() else panic("not a finite number"))
+  Point { x: numbers[0], y: numbers[1] }
+}
+
+fn plus(a: Point, b: Point) -> Point { Point { x: a.x + b.x, y: a.y + b.y } }
+
+data Page { elements: List<Drawn> }
+
+fn page_of(evidence: Evidence) -> Page {
+  source = render(evidence, Labels { title: "Test", quantity: "Strength", unit: none })
+  var elements = List<Drawn>()
+  var classes = List<Text>()
+  var origins: List<Point> = [Point { x: 0.0, y: 0.0 }]
+  for token in html.tokens(source) {
+    origin = origins[origins.size - 1]
+    match token {
+      :start(tag) if tag.name == "g" => {
+        shift = (tag.get("transform") else "").strip_prefix("translate(") else "0 0)"
+        origins.push(plus(origin, point_of(shift.trim_suffix(")"), " ")))
+        classes.push(tag.get("class") else "")
+      }
+      :end(name) if name == "g" => {
+        _ = origins.pop()
+        _ = classes.pop()
+      }
+      :start(tag) => {
+        own = "{tag.get("x") else "0"},{tag.get("y") else "0"}"
+        points = (tag.get("points") else own).words().map(pair => plus(origin, point_of(pair, ",")))
+        elements.push(Drawn { tag, classes, points })
+      }
+      :text(words) => elements[elements.size - 1].words += words.trim()
+      :end(_) | :comment(_) => {}
+    }
+  }
+
+  Page { elements }
+}
+
+fn Page.find(self, class: Str, name: Str) -> List<Drawn> {
+  @elements.filter(drawn => drawn.tag.name == name and drawn.classes.any(each => each == class))
+}
+
+// A frame's grid lines, as (place on the page, label).
+data Ruler { months: List<(F64, F64)> = [], values: List<(F64, F64)> = [] }
+
+fn Page.ruler(self, plot: Str) -> Ruler {
+  frame = Page { elements: @elements.filter(drawn => drawn.classes.any(each => each == plot)) }
+  lines = frame.find("frame", "polyline")
+  var ruler = Ruler {}
+  for index, label in frame.find("frame", "text") {
+    number = label.words.to_float() else continue
+    ends = lines[index].points
+    if ends[0].x == ends[1].x {
+      ruler.months.push((ends[0].x, number))
+    } else {
+      ruler.values.push((ends[0].y, number))
+    }
+  }
+
+  ruler
+}
+
+fn place_of(ticks: [(F64, F64)], number: F64) -> F64 {
+  (start, low) = ticks[0]
+  (end, high) = ticks[ticks.size - 1]
+  start + (number - low) / (high - low) * (end - start)
+}
+
+const tolerance = 0.05  // In pixels. Coordinates are written to a hundredth of one.
+
+fn Ruler.x(self, month: F64) -> F64 { place_of(@months, month) }
+
+fn Ruler.shows(self, point: Point, month: F64, value: F64) -> Bool {
+  (point.x - @x(month)).abs() < tolerance and (point.y - place_of(@values, value)).abs() < tolerance
+}
+
+test "every measurement is drawn where the axes say, in its lot's color" (plan: Plan) {
+  study = plan.study()
+  page = page_of(analyze(study, at_least(8.5)))
+  ruler = page.ruler("trend-plot")
+  var markers = page.find("measurements", "path")
+  for index, lot in study.lots {
+    for taken in lot.measurements {
+      drawn = markers.remove(0)
+      expect ruler.shows(drawn.points[0], F64(taken.month), taken.value)
+      expect drawn.get("fill") == lot_color(index)
+    }
+  }
+
+  expect markers.is_empty()
+}
+
+test "a line is solid where it was measured, and dashed everywhere else" (plan: Plan) {
+  found = analyze(plan.study(), at_least(8.5))
+  page = page_of(found)
+  ruler = page.ruler("trend-plot")
+  for index, lot in found.study.lots {
+    color = if found.is_pooled() { svg.ink } else { lot_color(index) }
+    basis = if found.is_pooled() { found.study.measurements() } else { lot.measurements }
+    measured = basis.map(taken => ruler.x(F64(taken.month))).sorted()
+    (first, last) = (measured[0], measured[measured.size - 1])
+    var length = 0.0
+    for line in page.find("trend", "polyline").filter(line => line.get("stroke") == color) {
+      (from, to) = (line.points[0].x, line.points[line.points.size - 1].x)
+      length += to - from
+      if line.get("stroke-dasharray") == "none" {
+        expect first - tolerance < from and to < last + tolerance
+      } else {
+        expect to < first + tolerance or last - tolerance < from
+      }
+    }
+
+    // The trend and its bound each run the whole width.
+    expect (length - 2.0 * (right - left)).abs() < tolerance
+  }
+}
