@@ -1,5 +1,6 @@
 // Lays out the whole SVG page.
 import ./evidence { Evidence }
+import ./panel { limit_color }
 import ./svg { Block, Font }
 import ./trend_plot
 import ./wording
@@ -29,10 +30,7 @@ fn header(evidence: Evidence, title: Str) -> Block {
     full_width(wording.reason(evidence), Font { size: 15.0 }),
   ]
   for caution in wording.cautions(evidence) {
-    blocks.append([
-      svg.gap(4.0),
-      full_width("Caution: {caution}", Font { color: trend_plot.limit_color }),
-    ])
+    blocks.append([svg.gap(4.0), full_width("Caution: {caution}", Font { color: limit_color })])
   }
 
   svg.stack(blocks)

@@ -1,8 +1,9 @@
 // These tests read the finished SVG, and measure its shapes against its own labeled axes.
 import html
-import ./evidence { analyze }
+import ./crossing { Limit, Side }
+import ./evidence { Criteria, analyze }
 import ./panel { lot_color }
-import ./samples { Plan, at_least }
+import ./samples { Plan, at_least, study_of }
 import ./svg { Point }
 
 // An element, with the classes of the groups around it, and its points on the page.
@@ -127,4 +128,39 @@ test "a line is solid where it was measured, and dashed everywhere else" (plan: 
     // The trend and its bound each run the whole width.
     expect (length - 2.0 * (right - left)).abs() < tolerance
   }
+}
+
+test "the marks are at their months, and the crossing is on the limit" (plan: Plan, side: Side) {
+  limit = Limit { side, value: if side == :lower { 8.5 } else { 13.5 } }
+  found = analyze(plan.study(), Criteria { ..at_least(0.0), limit })
+  life = found.shelf_life
+  page = page_of(found)
+  ruler = page.ruler("trend-plot")
+  shelf_life_x = page.find("shelf-life", "polyline")[0].points[0].x
+  limit_start = page.find("limit", "polyline")[0].points[0]
+  expect (shelf_life_x - ruler.x(F64(life.months))).abs() < tolerance
+  expect (page.find("cap", "polyline")[0].points[0].x - ruler.x(F64(life.cap))).abs() < tolerance
+  expect ruler.shows(limit_start, 0.0, limit.value)
+
+  // No line or bound is drawn on the failing side before the shelf life ends.
+  for point in page.find("trend", "polyline").flat_map(line => line.points) {
+    excess = if side == :lower { point.y - limit_start.y } else { limit_start.y - point.y }
+    expect point.x >= shelf_life_x or excess <= 0.0
+  }
+
+  if life.first_crossing() is :after(step) and ruler.x(F64(step) / 100.0) <= right {
+    ring = page.find("crossing", "circle")[0].points[0]
+    expect (ring.x - ruler.x(F64(step) / 100.0)).abs() < tolerance
+    expect (ring.y - limit_start.y).abs() < 1.0  // The crossing's month is rounded down.
+  }
+}
+
+test "a distant crossing is named, and doesn't squeeze the data" {
+  page = page_of(analyze(study_of("A,0,9 A,0,11 A,4,7 A,4,9"), at_least(-500.0)))
+  expect page.find("crossing", "circle").is_empty()
+  expect page.find("milestones", "text").map(label => label.words) == [
+    "Shelf life: 8 months",
+    "Extension cap: 8 months",
+    "First crossing: 334.16 months, off the plot →",
+  ]
 }

@@ -57,6 +57,8 @@ pub fn Panel.frame(self, value_title: Str) -> Html {
   svg.group("frame", parts)
 }
 
+pub const limit_color = "#c0262d"
+
 // There's no red, which is kept for the limit. With five shapes, 35 lots all look different.
 const colors = ["#0072b2", "#009e73", "#c77400", "#8a4fb0", "#3fa0d8", "#c2609c", "#6b6b1f"]
 

@@ -2,14 +2,14 @@
 import markup
 import ./axis { Axis }
 import ./evidence { Evidence }
-import ./panel { Panel, labels_height, lot_color, marker }
+import ./milestones
+import ./panel { Panel, labels_height, limit_color, lot_color, marker }
 import ./stretch { Stretch, stretches }
 import ./study { Months, span_of }
 import ./svg { Area, Block, Font, Point, Stroke }
 import ./wording
 
-pub const limit_color = "#c0262d"
-const plot_top = 10.0
+const plot_top = milestones.headroom
 const plot_height = 400.0
 const segments_per_curve = 48
 
@@ -59,7 +59,7 @@ pub fn draw(evidence: Evidence, months: Axis, quantity: Str, unit: Str?) -> Bloc
     <clipPath id='plot'>{svg.rectangle(area, svg.paper)}</clipPath>
     {plot.frame(title)}<g clip-path='url(#plot)'>
     {trends}</g>
-    {limit_line(plot, evidence, unit)}{points(plot, evidence)}
+    {limit_line(plot, evidence, unit)}{milestones.draw(plot, evidence)}{points(plot, evidence)}
     """
   Block { height: area.bottom + labels_height, content: svg.group("trend-plot", [content]) }
 }

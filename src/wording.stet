@@ -15,6 +15,18 @@ pub fn headline(evidence: Evidence) -> Text {
   "Shelf life: {months.with_noun("month", "months")}"
 }
 
+pub fn crossing_summary(evidence: Evidence) -> Text {
+  match evidence.shelf_life.first_crossing() {
+    :at_start => "First crossing: at the start"
+    :after(step) => "First crossing: {numerals.crossing_months(step)}"
+    :not_found => "First crossing: none within {crossing.horizon_months / 12} years"
+  }
+}
+
+pub fn cap_summary(evidence: Evidence) -> Text {
+  "Extension cap: {numerals.months(evidence.shelf_life.cap)}"
+}
+
 // Says in one sentence what set the result.
 pub fn reason(evidence: Evidence) -> Text {
   if evidence.shelf_life.limited_by == :extension {
@@ -94,20 +106,13 @@ fn crossing_finding(evidence: Evidence, unit: Str?) -> Finding {
   bound = "The one-sided {confidence} {side.name} confidence bound for the mean"
   owner = if evidence.is_pooled() { "the pooled lots" } else { "lot {evidence.worst_lot().name}" }
   limit = "the limit of {with_unit("{evidence.criteria.limit.value}", unit)}"
-  match evidence.shelf_life.first_crossing() {
-    :at_start => Finding {
-      summary: "First crossing: at the start",
-      detail: "{bound} of {owner} is already {side.outside} {limit} at month 0.",
-    }
-    :after(step) => Finding {
-      summary: "First crossing: {numerals.crossing_months(step)}",
-      detail: "{bound} of {owner} goes {side.outside} {limit}, {placing(evidence, step)}.",
-    }
-    :not_found => Finding {
-      summary: "First crossing: none within {crossing.horizon_months / 12} years",
-      detail: "{bound} stays within {limit} for every lot.",
-    }
+  detail = match evidence.shelf_life.first_crossing() {
+    :at_start => "{bound} of {owner} is already {side.outside} {limit} at month 0."
+    :after(step) => "{bound} of {owner} goes {side.outside} {limit}, {placing(evidence, step)}."
+    :not_found => "{bound} stays within {limit} for every lot."
   }
+
+  Finding { summary: crossing_summary(evidence), detail }
 }
 
 fn placing(evidence: Evidence, step: Step) -> Text {
@@ -123,7 +128,7 @@ fn cap_finding(evidence: Evidence) -> Finding {
   subject = if ends_together { "The data" } else { "The shortest record, for lot {lot.name}," }
   extension = evidence.criteria.extension
   Finding {
-    summary: "Extension cap: {numerals.months(evidence.shelf_life.cap)}",
+    summary: cap_summary(evidence),
     detail: "{subject} ends at month {F64(end)}. The shelf life may go at most "
       + "{numerals.months(extension.months)} beyond that, and be at most "
       + "{F64(extension.factor)} times as long.",
