@@ -1,6 +1,7 @@
 // Lays out the whole SVG page.
 import ./evidence { Evidence }
 import ./panel { limit_color }
+import ./residual_plot
 import ./svg { Block, Font }
 import ./trend_plot
 import ./wording
@@ -18,6 +19,8 @@ pub fn render(evidence: Evidence, labels: Labels) -> Text {
     header(evidence, labels.title),
     svg.gap(16.0),
     trend_plot.draw(evidence, months, labels.quantity, labels.unit),
+    svg.gap(8.0),
+    residual_plot.draw(evidence, months, labels.unit),
     svg.gap(30.0),
   ])
   svg.document("{labels.title}. {wording.headline(evidence)}", page_width, page)

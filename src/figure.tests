@@ -5,6 +5,7 @@ import ./evidence { Criteria, analyze }
 import ./panel { lot_color }
 import ./samples { Plan, at_least, study_of }
 import ./svg { Point }
+import ./textbook
 
 // An element, with the classes of the groups around it, and its points on the page.
 data Drawn { tag: html.Tag, classes: List<Text>, points: List<Point>, words: Text = "" }
@@ -89,15 +90,18 @@ fn Ruler.shows(self, point: Point, month: F64, value: F64) -> Bool {
   (point.x - @x(month)).abs() < tolerance and (point.y - place_of(@values, value)).abs() < tolerance
 }
 
-test "every measurement is drawn where the axes say, in its lot's color" (plan: Plan) {
-  study = plan.study()
-  page = page_of(analyze(study, at_least(8.5)))
-  ruler = page.ruler("trend-plot")
-  var markers = page.find("measurements", "path")
-  for index, lot in study.lots {
+test "every measurement and residual is drawn where the axes say, in its lot's color" (plan: Plan) {
+  found = analyze(plan.study(), at_least(8.5))
+  expected = textbook.regress(found.study, found.decision.model())
+  page = page_of(found)
+  plot = each("trend-plot", "residual-plot")
+  ruler = page.ruler(plot)
+  var markers = page.find(plot, "path")
+  for index, lot in found.study.lots {
     for taken in lot.measurements {
       drawn = markers.remove(0)
-      expect ruler.shows(drawn.points[0], F64(taken.month), taken.value)
+      base = if plot == "residual-plot" { expected.mean(index, F64(taken.month)) } else { 0.0 }
+      expect ruler.shows(drawn.points[0], F64(taken.month), taken.value - base)
       expect drawn.get("fill") == lot_color(index)
     }
   }

@@ -1,6 +1,7 @@
 // A plotting area with two axes, and the marker that stands for each lot.
 import markup
 import ./axis { Axis }
+import ./study { Measurement, Study }
 import ./svg { Area, Font, Point, Stroke }
 
 pub data Panel { x: Axis, y: Axis }
@@ -55,6 +56,18 @@ pub fn Panel.frame(self, value_title: Str) -> Html {
     svg.moved(title_baseline, (area.top + area.bottom) / 2.0, turned),
   ])
   svg.group("frame", parts)
+}
+
+// A marker for each measurement, at the height that `value_of` gives for it and its lot.
+pub fn Panel.markers(self, study: Study, value_of: fn(Size, Measurement) -> F64) -> Html {
+  var markers = List<Html>()
+  for index, lot in study.lots {
+    for taken in lot.measurements {
+      markers.push(marker(index, @point(F64(taken.month), value_of(index, taken))))
+    }
+  }
+
+  svg.group("measurements", markers)
 }
 
 pub const limit_color = "#c0262d"

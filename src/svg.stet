@@ -23,6 +23,8 @@ pub data Font {
   anchor: Anchor = :start,
 }
 
+pub const heading = Font { size: 16.0, weight: :bold }
+
 // A part of a page, drawn with its top at 0.
 pub data Block { height: F64, content: Html }
 

@@ -3,7 +3,7 @@ import markup
 import ./axis { Axis }
 import ./evidence { Evidence }
 import ./milestones
-import ./panel { Panel, labels_height, limit_color, lot_color, marker }
+import ./panel { Panel, labels_height, limit_color, lot_color }
 import ./stretch { Stretch, stretches }
 import ./study { Months, span_of }
 import ./svg { Area, Block, Font, Point, Stroke }
@@ -54,12 +54,12 @@ pub fn draw(evidence: Evidence, months: Axis, quantity: Str, unit: Str?) -> Bloc
   plot = Panel { x: months, y: value_axis(evidence, months) }
   area = plot.area()
   trends = drawing_order(evidence).map(lot => trend(plot, evidence, lot))
-  title = if unit is some(name) { "{quantity} ({name})" } else { "{quantity}" }
+  markers = plot.markers(evidence.study, (_, taken) => taken.value)
   content: Html = """
     <clipPath id='plot'>{svg.rectangle(area, svg.paper)}</clipPath>
-    {plot.frame(title)}<g clip-path='url(#plot)'>
+    {plot.frame(wording.axis_title(quantity, unit))}<g clip-path='url(#plot)'>
     {trends}</g>
-    {limit_line(plot, evidence, unit)}{milestones.draw(plot, evidence)}{points(plot, evidence)}
+    {limit_line(plot, evidence, unit)}{milestones.draw(plot, evidence)}{markers}
     """
   Block { height: area.bottom + labels_height, content: svg.group("trend-plot", [content]) }
 }
@@ -123,15 +123,4 @@ fn limit_line(plot: Panel, evidence: Evidence, unit: Str?) -> Html {
     svg.line(area.left, y, area.right, y, Stroke { color: limit_color, width: 1.6 }),
     svg.text(area.left + 14.0, baseline, label, Font { color: limit_color, weight: :bold }),
   ])
-}
-
-fn points(plot: Panel, evidence: Evidence) -> Html {
-  var markers = List<Html>()
-  for index, lot in evidence.study.lots {
-    for taken in lot.measurements {
-      markers.push(marker(index, plot.point(F64(taken.month), taken.value)))
-    }
-  }
-
-  svg.group("measurements", markers)
 }

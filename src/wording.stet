@@ -46,6 +46,10 @@ pub fn with_unit(number: Str, unit: Str?) -> Text {
   if unit is some(name) { "{number} {name}" } else { number }
 }
 
+pub fn axis_title(quantity: Str, unit: Str?) -> Text {
+  if unit is some(name) { "{quantity} ({name})" } else { quantity }
+}
+
 pub fn sections(evidence: Evidence, unit: Str?) -> List<Section> {
   [
     Section { heading: "Pooling decision", findings: pooling_findings(evidence) },
