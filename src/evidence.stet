@@ -20,6 +20,12 @@ pub data Evidence {
 
 pub fn Evidence.is_pooled(self) -> Bool { @decision.model() == :pooled }
 
+// Whether a lot stands out from the others by crossing the limit first.
+pub fn Evidence.is_worst(self, lot: Size) -> Bool {
+  is_compared = @decision is :separate(_) | :parallel(_, _)
+  is_compared and lot == @shelf_life.worst and @shelf_life.first_crossing() is not :not_found
+}
+
 pub fn Evidence.worst_lot(self) -> read Lot { @study.lots[@shelf_life.worst] }
 
 pub fn Evidence.youngest_lot(self) -> read Lot { @study.lots[@youngest] }

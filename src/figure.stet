@@ -1,10 +1,12 @@
 // Lays out the whole SVG page.
 import ./evidence { Evidence }
-import ./panel { limit_color }
+import ./legend
+import ./panel { limit_color, marker }
+import ./report
 import ./residual_plot
-import ./svg { Block, Font }
+import ./svg { Block, Font, Point, Stroke }
 import ./trend_plot
-import ./wording
+import ./wording { Section }
 
 pub data Labels { title: Text, quantity: Text, unit: Text? }
 
@@ -19,8 +21,15 @@ pub fn render(evidence: Evidence, labels: Labels) -> Text {
     header(evidence, labels.title),
     svg.gap(16.0),
     trend_plot.draw(evidence, months, labels.quantity, labels.unit),
-    svg.gap(8.0),
+    legend.draw(evidence, left, right),
+    svg.gap(20.0),
     residual_plot.draw(evidence, months, labels.unit),
+    svg.gap(18.0),
+    explanation(wording.sections(evidence, labels.unit)),
+    svg.gap(14.0),
+    lot_table(evidence),
+    svg.gap(4.0),
+    full_width(wording.scatter_note(evidence, labels.unit), Font { size: 12.0, color: svg.muted }),
     svg.gap(30.0),
   ])
   svg.document("{labels.title}. {wording.headline(evidence)}", page_width, page)
@@ -40,3 +49,61 @@ fn header(evidence: Evidence, title: Str) -> Block {
 }
 
 fn full_width(words: Str, font: Font) -> Block { svg.paragraph(left, right - left, words, font) }
+
+// The sections go side by side.
+fn explanation(sections: [Section]) -> Block {
+  gutter = 40.0
+  pitch = (right - left + gutter) / F64(sections.size)
+  svg.beside(List.filled_by(sections.size, index => {
+    section_column(sections[index], left + F64(index) * pitch, pitch - gutter)
+  }))
+}
+
+fn section_column(section: Section, x: F64, width: F64) -> Block {
+  var blocks: List<Block> = [
+    svg.paragraph(x, width, section.heading, svg.heading),
+    divider(x, x + width, svg.rule),
+  ]
+  for finding in section.findings {
+    blocks.append([
+      svg.paragraph(x, width, finding.summary, Font { weight: :bold }),
+      svg.paragraph(x, width, finding.detail, Font { color: svg.muted }),
+      svg.gap(9.0),
+    ])
+  }
+
+  svg.stack(blocks)
+}
+
+fn lot_table(evidence: Evidence) -> Block {
+  rows = report.lot_table(evidence)
+  var blocks: List<Block> = [
+    table_row(rows[0], Font { color: svg.muted }),
+    divider(left, right, svg.rule),
+  ]
+  for lot, cells in rows[1..] {
+    symbol = Block { height: 0.0, content: marker(lot, Point { x: left + 6.0, y: 8.5 }) }
+    font = Font { weight: if evidence.is_worst(lot) { :bold } else { :normal } }
+    blocks.append([svg.beside([symbol, table_row(cells, font)]), divider(left, right, svg.faint)])
+  }
+
+  svg.stack(blocks)
+}
+
+// The first cell is a name, which may wrap. The rest are aligned at their right.
+fn table_row(cells: [Text], font: Font) -> Block {
+  column_width = 140.0
+  name_start = left + 22.0
+  name_end = right - F64(cells.size - 1) * column_width
+  var row = svg.paragraph(name_start, name_end - name_start, cells[0], font)
+  for column in 1..cells.size {
+    x = name_end + F64(column) * column_width
+    row.content.add(svg.text(x, font.size, cells[column], Font { ..font, anchor: :end }))
+  }
+
+  row
+}
+
+fn divider(from: F64, to: F64, color: Str) -> Block {
+  Block { height: 10.0, content: svg.line(from, 4.0, to, 4.0, Stroke { color }) }
+}

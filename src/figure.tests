@@ -168,3 +168,18 @@ test "a distant crossing is named, and doesn't squeeze the data" {
     "First crossing: 334.16 months, off the plot →",
   ]
 }
+
+test "the figure says all that the report does" (plan: Plan) {
+  found = analyze(plan.study(), at_least(8.5))
+  shown = page_of(found).elements.map(drawn => drawn.words).join(" ").words().list().join(" ")
+  for line in report.render(found, none).lines() {
+    expect shown.contains(line.words().list().join(" "))
+  }
+}
+
+test "the legend names a worst lot only if the lots aren't pooled" {
+  (lot_b, label) =
+    each(("B,0,5 B,0,7 B,4,3 B,4,5", "B (worst lot)"), ("B,0,9 B,0,11 B,4,7 B,4,9", "B"))
+  page = page_of(analyze(study_of("A,0,9 A,0,11 A,4,7 A,4,9 {lot_b}"), at_least(1.0)))
+  expect page.find("legend", "text")[..2].map(drawn => drawn.words) == ["A", label]
+}

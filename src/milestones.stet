@@ -73,7 +73,7 @@ fn crossing_flag(plot: Panel, evidence: Evidence) -> Flag {
   Flag { class: "crossing", month, label, stroke: Stroke { color: limit_color } }
 }
 
-pub fn ring(at: Point) -> Html {
+fn ring(at: Point) -> Html {
   svg.moved(at.x, at.y, "<circle r='7' fill='none' stroke='{limit_color}' stroke-width='2.4'/>")
 }
 

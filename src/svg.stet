@@ -40,6 +40,12 @@ pub fn stack(blocks: [Block]) -> Block {
   Block { height, content: Html.join(parts) }
 }
 
+// Joins blocks whose tops are level.
+pub fn beside(blocks: [Block]) -> Block {
+  height = blocks.map(block => block.height).max() else 0.0
+  Block { height, content: Html.join(blocks.map(block => block.content)) }
+}
+
 pub fn document(title: Str, width: F64, page: Block) -> Text {
   height = page.height.ceil()
   background = rectangle(Area { left: 0.0, top: 0.0, right: width, bottom: height }, paper)
