@@ -19,7 +19,7 @@ pub fn render(evidence: Evidence, labels: Labels) -> Text {
   page = svg.stack([
     svg.gap(30.0),
     header(evidence, labels.title),
-    svg.gap(16.0),
+    svg.gap(12.0),
     trend_plot.draw(evidence, months, labels.quantity, labels.unit),
     legend.draw(evidence, left, right),
     svg.gap(20.0),

@@ -2,19 +2,18 @@
 import markup
 import ./evidence { Evidence }
 import ./panel { Panel, limit_color }
-import ./svg { Area, Font, Point, Stroke }
+import ./svg { Anchor, Font, Point, Stroke }
 import ./wording
 
 // The room that the labels need above the plot.
-pub const headroom = 42.0
-const label_gap = 12.0
+pub const headroom = 3.0 * row_height + 4.0
+const row_height = 18.0
+const label_gap = 7.0
 
 // A flag without a month has no pole, and its label goes at the right edge.
 data Flag { class: Str, month: F64?, label: Text, stroke: Stroke }
 
-fn Flag.font(self) -> Font {
-  Font { color: @stroke.color, weight: :bold, anchor: :middle }
-}
+fn Flag.font(self) -> Font { Font { color: @stroke.color, weight: :bold } }
 
 pub fn draw(plot: Panel, evidence: Evidence) -> Html {
   life = evidence.shelf_life
@@ -35,19 +34,18 @@ pub fn draw(plot: Panel, evidence: Evidence) -> Html {
     },
   ].sorted_by(flag => flag.month else plot.x.high)
   poles = flags.map(flag => plot.x.position(flag.month else plot.x.high))
-  widths = flags.map(flag => flag.font().width(flag.label))
-  centers = spread(poles, widths, area.left, area.right)
+  places = stagger(poles, flags.map(flag => flag.font().width(flag.label) + label_gap), area.left)
 
   var parts = List<Html>()
   for index, flag in flags {
-    parts.push(svg.text(centers[index], area.top - 26.0, flag.label, flag.font()))
-    if flag.month is none { continue }
-    pole = [
-      Point { x: poles[index], y: area.bottom },
-      Point { x: poles[index], y: area.top - 4.0 },
-      Point { x: centers[index], y: area.top - 20.0 },
-    ]
-    parts.push(svg.group(flag.class, [svg.polyline(pole, flag.stroke)]))
+    (row, anchor) = places[index]
+    x = poles[index]
+    top = area.top - F64(row + 1) * row_height
+    offset = if anchor == :start { label_gap } else { -label_gap }
+    parts.push(svg.text(x + offset, top + 10.0, flag.label, Font { ..flag.font(), anchor }))
+    if flag.month is not none {
+      parts.push(svg.group(flag.class, [svg.line(x, area.bottom, x, top, flag.stroke)]))
+    }
   }
 
   if visible_crossing(plot, evidence) is some(month) {
@@ -77,23 +75,29 @@ fn ring(at: Point) -> Html {
   svg.moved(at.x, at.y, "<circle r='7' fill='none' stroke='{limit_color}' stroke-width='2.4'/>")
 }
 
-// Moves labels from the centers that they want, which are in order, until none overlap.
-fn spread(wanted: [F64], widths: [F64], left: F64, right: F64) -> List<F64> {
-  var centers = List<F64>(), edge = left
-  for index, width in widths {
-    centers.push(max(wanted[index], edge + width / 2.0))
-    edge = centers[index] + width / 2.0 + label_gap
+// Gives each label a row, counted upward, and a side of its pole, so that it passes over no other
+// pole. The poles are in order. A label goes on the left if there's room.
+fn stagger(poles: [F64], widths: [F64], left: F64) -> List<(Int, Anchor)> {
+  var facing_right = 0, wall = left
+  for index, pole in poles {
+    if pole - widths[index] < wall {
+      facing_right = index + 1
+      wall = pole
+    }
   }
 
-  edge = right
-  for index, width in reverse widths {
-    centers[index] = min(centers[index], edge - width / 2.0)
-    edge = centers[index] - width / 2.0 - label_gap
-  }
-
-  centers
+  List.filled_by(poles.size, index => {
+    if index < facing_right {
+      (poles.size - 1 - index, Anchor.start)
+    } else {
+      (index - facing_right, Anchor.end)
+    }
+  })
 }
 
-expect spread([100.0, 300.0], [80.0, 80.0], 0.0, 500.0) == [100.0, 300.0]
-expect spread([0.0, 0.0], [80.0, 80.0], 0.0, 500.0) == [40.0, 132.0]
-expect spread([490.0, 500.0], [80.0, 80.0], 0.0, 500.0) == [368.0, 460.0]
+test "a label is above each pole that it reaches past" {
+  widths = [200.0, 200.0, 200.0]
+  expect stagger([500.0, 500.0, 510.0], widths, 0.0) == [(0, :end), (1, :end), (2, :end)]
+  expect stagger([0.0, 10.0, 205.0], widths, 0.0) == [(2, :start), (1, :start), (0, :start)]
+  expect stagger([50.0, 400.0, 410.0], widths, 0.0) == [(2, :start), (0, :end), (1, :end)]
+}

@@ -26,7 +26,7 @@ pub fn month_axis(evidence: Evidence, left: F64, right: F64) -> Axis {
   Axis.for_months(last, left, right)
 }
 
-// Covers the data, the limit, and the worst lot as far as its crossing. The rest may be clipped.
+// Covers the data, the limit, and the worst band as far as its crossing. The rest may be clipped.
 fn value_axis(evidence: Evidence, months: Axis) -> Axis {
   limit = evidence.criteria.limit
   band = evidence.bands[evidence.shelf_life.worst]
@@ -35,7 +35,7 @@ fn value_axis(evidence: Evidence, months: Axis) -> Axis {
     0.0,
     min(evidence.shelf_life.first_crossing().month() else months.high, months.high),
   ] {
-    values.append([band.line.at(month), limit.bound(band, month)])
+    values.append([band.lower(month), band.upper(month)])
   }
 
   values.sort()
