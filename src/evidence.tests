@@ -1,3 +1,4 @@
+import random
 import ./distributions
 import ./samples { Level, Plan, at_least, study_of }
 import ./study { Measurement }
@@ -62,4 +63,17 @@ test "a stricter limit or more confidence never lengthens the shelf life" (plan:
 test "a young lot limits the extension, even when it's pooled" {
   found = analyze(study_of("A,0,10 A,12,10.1 A,24,9.9 B,0,10 B,3,10"), at_least(5.0))
   expect found.is_pooled() and found.youngest_lot().name == "B" and found.shelf_life.months == 6
+}
+
+test "at 95% confidence, one study in twenty overstates the true life" {
+  var rng = random.new(1), overstated = 0
+  for _ in 0..2000 {
+    // The true mean reaches 8 at month 20.
+    rows =
+      [0, 3, 6, 9, 12, 18].map(month => "A,{month},{10.0 - 0.1 * F64(month) + 0.2 * rng.normal()}")
+    crossing = analyze(study_of(rows.join(" ")), at_least(8.0)).shelf_life.first_crossing()
+    if crossing.safe_steps() > 20 * steps_per_month { overstated += 1 }
+  }
+
+  expect 70 <= overstated <= 130  // That's 100, give or take three standard deviations.
 }

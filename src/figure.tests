@@ -183,3 +183,51 @@ test "the legend names a worst lot only if the lots aren't pooled" {
   page = page_of(analyze(study_of("A,0,9 A,0,11 A,4,7 A,4,9 {lot_b}"), at_least(1.0)))
   expect page.find("legend", "text")[..2].map(drawn => drawn.words) == ["A", label]
 }
+
+table OddMonth | text: Str {
+  start        | "0"
+  instant      | "0.0001"
+  year         | "12"
+  almost       | "1199.9999"
+  century      | "1200"
+}
+
+table OddValue  | number: F64 {
+  zero          | 0.0
+  tiny          | 1e-100
+  one           | 1.0
+  barely_more   | 1.00000000001
+  huge          | 1e100
+  huge_negative | -1e100
+}
+
+table OddConfidence | level: F64 {
+  least             | 0.5000000000000001
+  usual             | 0.95
+  most              | 0.9999999999999999
+}
+
+test "extreme input is refused, or drawn with finite coordinates" (
+  first: [(OddMonth, OddValue); 3],
+  second: [(OddMonth, OddValue); 2]?,
+  side: Side,
+  limit: OddValue,
+  confidence: OddConfidence,
+) {
+  var rows = first.map(((month, value)) => "A,{month.text},{value.number}")
+  if second is some(more) {
+    rows += more.map(((month, value)) => "B,{month.text},{value.number}")
+  }
+
+  study = study_of(rows.join(" "))
+  criteria = Criteria {
+    ..at_least(0.0),
+    limit: Limit { side, value: limit.number },
+    confidence: confidence.level,
+  }
+
+  found = analyze(study, criteria) catch _ { return }
+  page = page_of(found)
+  expect page.find("measurements", "path").size == 2 * rows.size
+  expect page.elements.all(drawn => not drawn.words.contains("NaN"))
+}
