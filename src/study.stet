@@ -45,7 +45,7 @@ pub fn is_usable(value: F64) -> Bool {
 }
 
 pub table Column | expected: Str {
-  lot            | "a name without control characters"
+  lot            | "named, without control characters"
   month          | "a number from 0 to 1200"
   value          | "a number that's 0, or from 1e-100 to 1e100 in size"
 }
@@ -72,6 +72,8 @@ pub fn Study.from_csv(text: Str) -> Study {
 
   var by_lot = Map<Text, List<Measurement>>()
   while reader.next() {
+    // A spreadsheet writes a blank row as a run of separators.
+    if reader.row.all(cell => cell.is_blank()) { continue }
     name = read_cell(reader, :lot, parse_name)
     month = read_cell(reader, :month, parse_month)
     value = read_cell(reader, :value, parse_value)

@@ -13,6 +13,8 @@ test "a spreadsheet's export is read" {
   expect rows(Study.from_csv(text)) == ["A; east 2.9589 2.5"]
 }
 
+expect rows(Study.from_csv("lot,month,value\nA,0,1\n, ,\nA,3,2\n")) == ["A 0 1", "A 3 2"]
+
 test "a bad cell is refused with its line and column" {
   (row, column) = each(
     (",0,1", Column.lot),
