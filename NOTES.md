@@ -18,4 +18,24 @@ SPEC.md names no standard. Where it's silent, the program follows the method of 
 4. Lots share a slope, or a whole line, only when the tests allow it at my thresholds.
 5. When lots can't be pooled, the worst lot sets the result.
 6. A projected stretch is never drawn like a measured one.
-7. Data that can't support a result is refused with a reason. No row is silently left out.
+7. Data that can't support a result is refused with a reason. No measurement is silently left out.
+
+## Other rules
+- Columns may come in any order and case, and others are ignored. Commas, semicolons or tabs separate
+  them. The text is UTF-8, and numbers use a decimal point. Only wholly blank rows are skipped.
+- Lot names are trimmed, and their case matters.
+- A month is from 0 to 1200, and is cut to four decimal places. A value or a limit is 0, or from
+  1e-100 to 1e100 in size. The extension is at most 1200 months, and its factor is from 1 to 1000.
+- Each lot needs two different months, and some lot needs a third measurement. Values that lie
+  exactly on their lots' lines are refused, since a band of no width would claim certainty.
+- A single lot gets a result, with a caution.
+- A bound that equals the limit is within it. A p-value that equals its threshold forbids sharing.
+- A bound that's outside the limit at month 0 supports no shelf life, even if it comes back inside,
+  and even if the first measurement was later.
+- A crossing is shown rounded down to a hundredth of a month, and is looked for up to 200 years.
+- Of lots that cross at the same hundredth, the worst is the one that's furthest outside the limit.
+- The month axis covers the data and the cap, and grows up to three times to show the first crossing.
+  A later crossing is named at the plot's right edge.
+- The months before a line's first measurement are projected too. A pooled line counts as measured
+  from the earliest measurement of any lot to the latest.
+- `--out` replaces its file whole or not at all, and refuses to be the file that's named as input.
