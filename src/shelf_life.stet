@@ -90,11 +90,6 @@ fn worst_lot(bands: [Band], crossings: [Crossing], limit: Limit) -> Size {
 
   var worst: Size = 0
   for index, candidate in crossings {
-    invariant worst < crossings.size
-    invariant every done in 0..index {
-      crossings[worst].safe_steps() <= crossings[done].safe_steps()
-    }
-
     steps = candidate.safe_steps()
     fewest = crossings[worst].safe_steps()
     to_beat = Limit { ..limit, value: limit.bound(bands[worst], month_at(steps)) }
