@@ -35,6 +35,8 @@ pub type Step = Int where 0 <= it <= last_step
 
 pub fn month_at(step: Int) -> F64 { F64(step) / F64(steps_per_month) }
 
+claim every step: Step { month_at(step) == F64(step) / 100.0 }
+
 pub spec fn is_within(band: Band, limit: Limit, step: Int) -> Bool {
   match limit.side {
     :lower => band.lower(month_at(step)) >= limit.value

@@ -52,6 +52,19 @@ pub fn analyze(study: Study, criteria: Criteria) -> Evidence {
     not is_supported(result.shelf_life.months + 1, study, result.bands, criteria)
   }
 
+  // No lot crosses before the one that's called the worst.
+  claim if succeeds {
+    steps = result.shelf_life.first_crossing().safe_steps()
+    every band in result.bands {
+      every step in 0..steps { is_within(band, criteria.limit, step) }
+    }
+  }
+
+  claim if succeeds and result.shelf_life.first_crossing() is not :not_found {
+    steps = result.shelf_life.first_crossing().safe_steps()
+    not is_within(result.bands[result.shelf_life.worst], criteria.limit, steps)
+  }
+
   decision = pooling.decide(study, criteria.levels)
   fit = trend.fit(study, decision.model())
   bands = fit.bands(criteria.confidence)

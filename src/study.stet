@@ -35,7 +35,11 @@ pub fn span_of(measurements: [Measurement]) -> Span {
   Span { first: first.month, last: last.month }
 }
 
-pub fn Lot.span(self) -> Span { span_of(@measurements) }
+pub fn Lot.span(self) -> Span {
+  claim result == span_of(@measurements)
+
+  span_of(@measurements)
+}
 
 pub fn Study.measurements(self) -> List<Measurement> { @lots.flat_map(lot => lot.measurements) }
 
