@@ -1,0 +1,164 @@
+// These tests set the lines, bounds and bands in the finished SVG beside the textbook's.
+import ./crossing { Limit, Side }
+import ./distributions
+import ./evidence { Criteria, analyze }
+import ./readback { Drawn, Page, Ruler, page_of, tolerance }
+import ./samples { Plan, at_least, study_of }
+import ./textbook
+
+// The three shapes of one stretch.
+data Shapes { band: Drawn, bound: Drawn, line: Drawn }
+
+// A lot's stretches, from left to right. They're found by their color, as a reader would.
+fn shapes_of(page: Page, found: Evidence, lot: Size) -> List<Shapes> {
+  color = if found.is_pooled() { svg.ink } else { lot_color(lot) }
+  bands = page.find("trend", "polygon").filter(band => band.get("fill") == color)
+  lines = page.find("trend", "polyline").filter(line => line.get("stroke") == color)
+  expect bands.size > 0 and lines.size == 2 * bands.size
+  List.filled_by(bands.size, i => Shapes {
+    band: bands[i],
+    bound: lines[2 * i],
+    line: lines[2 * i + 1],
+  })
+}
+
+// An outline runs to the right along its upper edge, and back along its lower one.
+fn edges_of(outline: [Point]) -> (List<Point>, List<Point>) {
+  turn = outline.find_max_by(point => point.x) else panic("an outline has corners")
+  (outline[..turn + 1], outline[turn + 1..].reversed())
+}
+
+fn ends_of(points: [Point]) -> (F64, F64) { (points[0].x, points[points.size - 1].x) }
+
+fn opacity_of(shape: Drawn) -> F64 {
+  shape.get("fill-opacity").to_float() else panic("not a number")
+}
+
+// A pattern such as "7 0" would draw a solid line.
+fn is_dashed(line: Drawn) -> Bool {
+  lengths = line.get("stroke-dasharray").words().map(word => word.to_float() else 0.0)
+  lengths.size == 2 and lengths.all(length => 2.0 <= length <= 12.0)
+}
+
+const unseen = 0.35  // In pixels. It's half the width of the thinnest bound.
+
+fn analyze_plan(plan: Plan, side: Side) -> Evidence {
+  limit = Limit { side, value: if side == :lower { 8.5 } else { 13.5 } }
+  analyze(plan.study(), Criteria { ..at_least(0.0), limit, confidence: 0.975 })
+}
+
+fn expect_traces(ruler: Ruler, points: [Point], value_at: fn(F64) -> F64) {
+  expect points.map(point => point.x).is_sorted()
+  for point in points { expect ruler.is_on(point, value_at) }
+
+  // A curve that's drawn with too few points has them all in the right place.
+  for i in 1..points.size {
+    (a, b) = (points[i - 1], points[i])
+    expect ruler.is_on(Point { x: (a.x + b.x) / 2.0, y: (a.y + b.y) / 2.0 }, value_at, unseen)
+  }
+}
+
+fn expect_textbook_shapes(found: Evidence) {
+  expected = textbook.regress(found.study, found.decision.model())
+  t = distributions.t_quantile(found.criteria.confidence, expected.freedom)
+  page = page_of(found)
+  ruler = page.ruler("trend-plot")
+  for lot in 0..found.study.lots.size {
+    var reached = ruler.x(0.0)
+    for shapes in shapes_of(page, found, lot) {
+      (upper, lower) = edges_of(shapes.band.points)
+      expect_traces(ruler, shapes.line.points, x => expected.mean(lot, x))
+      expect_traces(ruler, upper, x => expected.mean(lot, x) + t * expected.standard_error(lot, x))
+      expect_traces(ruler, lower, x => expected.mean(lot, x) - t * expected.standard_error(lot, x))
+      expect shapes.bound.points == if found.criteria.limit.side == :lower { lower } else { upper }
+
+      // Each stretch starts where the last one ended, and together they cross the whole plot.
+      (from, to) = ends_of(shapes.line.points)
+      expect from == reached and ends_of(upper) == (from, to) and ends_of(lower) == (from, to)
+      reached = to
+    }
+
+    expect reached == ruler.months[ruler.months.size - 1].0
+  }
+}
+
+test "each lot's line, band and bound are drawn where the textbook puts them" (
+  plan: Plan,
+  side: Side,
+) {
+  expect_textbook_shapes(analyze_plan(plan, side))
+}
+
+test "a projected stretch has a paler band and dashed lines" (plan: Plan, side: Side) {
+  found = analyze_plan(plan, side)
+  page = page_of(found)
+  ruler = page.ruler("trend-plot")
+  for index, lot in found.study.lots {
+    basis = if found.is_pooled() { found.study.measurements() } else { lot.measurements }
+    places = basis.map(taken => ruler.x(F64(taken.month))).sorted()
+    var parts = shapes_of(page, found, index)
+    measured = parts.remove(if places[0] == ruler.x(0.0) { 0 } else { 1 })
+    (from, to) = ends_of(measured.band.points.sorted_by(point => point.x))
+    expect (from - places[0]).abs() < tolerance and (to - places[places.size - 1]).abs() < tolerance
+    expect not is_dashed(measured.line) and not is_dashed(measured.bound)
+    expect not parts.is_empty()
+    for projected in parts {
+      expect 0.0 < opacity_of(projected.band) <= opacity_of(measured.band) / 2.0
+      expect is_dashed(projected.line) and is_dashed(projected.bound)
+    }
+  }
+}
+
+test "the legend's two lines are the plot's" {
+  found = analyze(study_of("A,0,9 A,0,11 A,4,7 A,4,9"), at_least(5.0))
+  page = page_of(found)
+  labels = page.find("legend", "text").map(label => label.words)
+  expect labels[1..3] == ["Trend over measured months", "Projected, with no measurements"]
+  expect page.find("legend", "polyline")[..2].map(line => line.get("stroke-dasharray"))
+    == shapes_of(page, found, 0).map(shapes => shapes.line.get("stroke-dasharray"))
+}
+
+// The height of a drawn line, which is straight between its points.
+fn height_at(points: [Point], x: F64) -> F64 {
+  next = points.find_where(point => point.x > x) else points.size - 1
+  (a, b) = (points[next - 1], points[next])
+  a.y + (x - a.x) / (b.x - a.x) * (b.y - a.y)
+}
+
+fn expect_ring_on_bound(found: Evidence) {
+  page = page_of(found)
+  ruler = page.ruler("trend-plot")
+  rings = page.find("crossing", "circle").map(ring => ring.points[0])
+  bound = shapes_of(page, found, found.shelf_life.worst).flat_map(shapes => shapes.bound.points)
+  (left, right) = ends_of(bound)
+  x = ruler.x(found.shelf_life.first_crossing().month() else F64.infinity())
+  expect rings.size == if x <= right { 1 } else { 0 }
+  for ring in rings {
+    heights = [max(x - tolerance, left), x + tolerance].map(near => height_at(bound, near)).sorted()
+    expect (ring.x - x).abs() < tolerance and heights[0] - unseen < ring.y < heights[1] + unseen
+    expect ends_of(page.find("crossing", "polyline")[0].points) == (ring.x, ring.x)
+
+    // The first shape is the one that the trends are clipped to.
+    corners = page.find("trend-plot", "polygon")[0].points
+    expect corners[0].x == left and corners[2].x == right and corners[0].y < ring.y < corners[2].y
+  }
+}
+
+test "the worst lot's drawn bound passes through the crossing's ring" (plan: Plan, side: Side) {
+  expect_ring_on_bound(analyze_plan(plan, side))
+}
+
+test "the axis grows to show a crossing that's after the cap" {
+  page = page_of(analyze(study_of("A,0,9 A,0,11 A,4,7 A,4,9"), at_least(-24.0)))
+  expect page.find("milestones", "text")[2].words == "First crossing: 23.47 months"
+  expect page.find("crossing", "circle").size == 1
+}
+
+test "the tint is on the side of the limit that fails" (plan: Plan, side: Side) {
+  page = page_of(analyze_plan(plan, side))
+  limit_y = page.find("limit", "polyline")[0].points[0].y
+  heights = page.find("limit", "polygon")[0].points.map(point => point.y).sorted()
+  (edge, label) = if side == :lower { (0, "Lower limit: 8.5") } else { (3, "Upper limit: 13.5") }
+  expect heights[0] < heights[3] and heights[edge] == limit_y
+  expect page.find("limit", "text")[0].words == label
+}
