@@ -12,6 +12,7 @@ import ./wording
 const plot_top = milestones.headroom
 const plot_height = 400.0
 const segments_per_curve = 48
+const curve_precision = 0.1  // In pixels.
 
 // A crossing may lengthen the axis this many times. A later one would squeeze the data too much.
 const max_lengthening = 3.0
@@ -101,10 +102,37 @@ fn trend(plot: Panel, evidence: Evidence, lot: Size) -> Html {
 }
 
 fn curve(plot: Panel, part: Stretch, value_at: fn(F64) -> F64) -> List<Point> {
-  List.filled_by(segments_per_curve + 1, index => {
-    month = F64(part.from) + F64(part.to - part.from) * F64(index) / F64(segments_per_curve)
-    plot.point(month, value_at(month))
+  months = List.filled_by(segments_per_curve + 1, index => {
+    F64(part.from) + F64(part.to - part.from) * F64(index) / F64(segments_per_curve)
   })
+
+  var points: List<Point> = [plot.point(months[0], value_at(months[0]))]
+  for i in 1..months.size {
+    extend_curve(edit points, plot, months[i - 1], months[i], value_at)
+  }
+
+  points
+}
+
+// Continues a curve that has reached month `from`. A short record's band bends too sharply for even
+// segments on a long axis, so a segment is halved for as long as it would cut the corner.
+fn extend_curve(
+  edit points: List<Point>,
+  plot: Panel,
+  from: F64,
+  to: F64,
+  value_at: fn(F64) -> F64,
+) {
+  start = points[points.size - 1]
+  end = plot.point(to, value_at(to))
+  middle = (from + to) / 2.0
+  stray = (plot.y.position(value_at(middle)) - (start.y + end.y) / 2.0).abs()
+  if stray > curve_precision and end.x - start.x > curve_precision {
+    extend_curve(edit points, plot, from, middle, value_at)
+    extend_curve(edit points, plot, middle, to, value_at)
+  } else {
+    points.push(end)
+  }
 }
 
 // The limit, with its label in the tinted side that fails.

@@ -4,6 +4,7 @@ import ./distributions
 import ./evidence { Criteria, analyze }
 import ./readback { Drawn, Page, Ruler, page_of, tolerance }
 import ./samples { Plan, at_least, study_of }
+import ./shelf_life { Extension }
 import ./textbook
 
 // The three shapes of one stretch.
@@ -161,4 +162,20 @@ test "the tint is on the side of the limit that fails" (plan: Plan, side: Side) 
   (edge, label) = if side == :lower { (0, "Lower limit: 8.5") } else { (3, "Upper limit: 13.5") }
   expect heights[0] < heights[3] and heights[edge] == limit_y
   expect page.find("limit", "text")[0].words == label
+}
+
+test "a band that bends sharply on a long axis is still drawn true" {
+  (rows, least, extension) = each(
+    (
+      "A,0,10 A,30,10.1 A,60,10 B,0,10 B,0,10.1 B,1,9.9 B,1,9.8",
+      9.5,
+      Extension { months: 12, factor: 2 },
+    ),
+    ("A,0,9 A,0,11 A,4,10 A,4,12", 5.0, Extension { months: 1200, factor: 1000 }),
+    ("A,0,9 A,0,11 A,4,13.1 A,4,15.1", 5.0, Extension { months: 240, factor: 100 }),
+    ("A,35,9 A,35,11 A,36,7 A,36,9", -200.0, Extension { months: 12, factor: 2 }),
+  )
+  found = analyze(study_of(rows), Criteria { ..at_least(least), extension })
+  expect_ring_on_bound(found)
+  expect_textbook_shapes(found)
 }
