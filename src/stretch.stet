@@ -8,6 +8,7 @@ pub table Basis | dashes: Str | shade: F64 {
 }
 
 claim Basis.measured.dashes != Basis.projected.dashes
+claim 0.0 < Basis.projected.shade < Basis.measured.shade
 
 pub data Stretch { from: Months, to: Months, basis: Basis }
 
@@ -22,6 +23,13 @@ pub fn stretches(measured: Span, end: Months) -> List<Stretch> {
       :projected => part.to <= measured.first or measured.last <= part.from
     }
   }
+
+  // They run from month 0 to the end in order, with no gap and no overlap.
+  claim if end > 0 {
+    result.size > 0 and result[0].from == 0 and result[result.size - 1].to == end
+  }
+
+  claim every i in 1..result.size { result[i - 1].to == result[i].from }
 
   [
     Stretch { from: 0, to: min(measured.first, end), basis: :projected },
