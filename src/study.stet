@@ -18,6 +18,12 @@ pub data Measurement { month: Age, value: F64 }
 // The months from a first measurement to a last one.
 pub data Span { first: Age, last: Age }
 
+pub spec fn Span.is_range_of(self, measurements: [Measurement]) -> Bool {
+  (every taken in measurements { @first <= taken.month <= @last })
+    and (any taken in measurements { taken.month == @first })
+    and (any taken in measurements { taken.month == @last })
+}
+
 pub data Lot { name: Text, measurements: List<Measurement> } where measurements.size > 0
 
 // The lots are in the order in which the file first names them.
@@ -26,9 +32,7 @@ pub data Study { lots: List<Lot> } where lots.size > 0
 pub fn span_of(measurements: [Measurement]) -> Span {
   require measurements.size > 0
 
-  claim every taken in measurements { result.first <= taken.month <= result.last }
-  claim any taken in measurements { taken.month == result.first }
-  claim any taken in measurements { taken.month == result.last }
+  claim result.is_range_of(measurements)
 
   first = measurements.min_by(taken => taken.month) else panic("there's a measurement")
   last = measurements.max_by(taken => taken.month) else panic("there's a measurement")
@@ -36,12 +40,28 @@ pub fn span_of(measurements: [Measurement]) -> Span {
 }
 
 pub fn Lot.span(self) -> Span {
-  claim result == span_of(@measurements)
+  claim result.is_range_of(@measurements)
 
   span_of(@measurements)
 }
 
-pub fn Study.measurements(self) -> List<Measurement> { @lots.flat_map(lot => lot.measurements) }
+pub fn Study.measurements(self) -> List<Measurement> {
+  // None is left out, and none is added.
+  claim result.size == @lots.sum(lot => lot.measurements.size)
+  claim every lot in @lots {
+    every taken in lot.measurements {
+      any kept in result { identical(kept, taken) }
+    }
+  }
+
+  claim every kept in result {
+    any lot in @lots {
+      any taken in lot.measurements { identical(kept, taken) }
+    }
+  }
+
+  @lots.flat_map(lot => lot.measurements)
+}
 
 // Whether a number can be a measurement or a limit.
 pub fn is_usable(value: F64) -> Bool {

@@ -16,6 +16,10 @@ pub data Line {
   month_spread: F64,  // The sum of squared deviations of all the months that the slope rests on.
 }
 
+spec fn Line.rests_on(self, measurements: [Measurement]) -> Bool {
+  @span.is_range_of(measurements) and @count == measurements.size
+}
+
 pub fn Line.at(self, month: F64) -> F64 { @mean_value + @slope * (month - @mean_month) }
 
 pub fn Line.residual(self, taken: Measurement) -> F64 { taken.value - @at(F64(taken.month)) }
@@ -45,6 +49,38 @@ const rounding_noise = 1e-12
 
 pub fn fit(study: Study, model: Model) -> Fit {
   claim if succeeds { result.lines.size == study.lots.size }
+
+  // A line rests on its own lot's measurements, or on those of all the lots if they're pooled.
+  claim if succeeds and model != :pooled {
+    every i, lot in study.lots { result.lines[i].rests_on(lot.measurements) }
+  }
+
+  claim if succeeds and model == :pooled {
+    every line in result.lines { line.rests_on(study.measurements()) }
+  }
+
+  // The lots share what the model says, and each keeps the rest of the line that it has alone.
+  claim if succeeds {
+    first = result.lines[0]
+    every i, line in result.lines {
+      match model {
+        :separate => identical(line, line_through(study.lots[i].measurements))
+        :parallel => identical(line, Line {
+          ..line_through(study.lots[i].measurements),
+          slope: first.slope,
+          month_spread: first.month_spread,
+        })
+        :pooled => identical(line, line_through(study.measurements()))
+      }
+    }
+  }
+
+  // Each intercept and each slope uses up one measurement.
+  claim if succeeds {
+    intercepts = if model == :pooled { 1 } else { study.lots.size }
+    slopes = if model == :separate { study.lots.size } else { 1 }
+    result.freedom == study.lots.sum(lot => lot.measurements.size) - intercepts - slopes
+  }
 
   for lot in study.lots {
     span = lot.span()
@@ -112,7 +148,12 @@ pub type Confidence = F64 where 0.5 < it < 1.0, "must be above 0.5 and below 1"
 pub data Band { line: Line, t_times_scatter: F64 }
 
 pub fn Fit.bands(self, confidence: Confidence) -> List<Band> {
+  // Each band is around its own lot's line, and is as wide as this confidence and this fit make it.
   claim result.size == @lines.size
+  claim every i, band in result { identical(band.line, @lines[i]) }
+  claim every band in result {
+    identical(band.t_times_scatter, distributions.t_quantile(confidence, @freedom) * @scatter())
+  }
 
   t_times_scatter = distributions.t_quantile(confidence, @freedom) * @scatter()
   @lines.map(line => Band { line, t_times_scatter })
