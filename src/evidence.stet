@@ -31,8 +31,12 @@ pub fn Evidence.worst_lot(self) -> read Lot { @study.lots[@shelf_life.worst] }
 pub fn Evidence.youngest_lot(self) -> read Lot { @study.lots[@youngest] }
 
 pub fn analyze(study: Study, criteria: Criteria) -> Evidence {
-  // Each lot has a band, from the model that the tests allow.
-  claim if succeeds { result.decision.follows(criteria.levels) }
+  // Each lot has a band, from the model that the tests of this study allow.
+  claim if succeeds {
+    result.decision.is_about(study) and result.decision.follows(criteria.levels)
+  }
+
+  claim if succeeds { (result.decision is :single_lot) == (study.lots.size == 1) }
   claim if succeeds {
     identical(result.fit, trend.fit(study, result.decision.model()))
   }

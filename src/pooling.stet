@@ -11,6 +11,13 @@ pub data Levels { slope: Alpha, intercept: Alpha }
 // An F test of whether the lots differ. A small p says that they do.
 pub data Comparison { f: F64, numerator: Freedom, denominator: Freedom, p: F64 }
 
+// Whether this is the test of the simpler model against the fuller one, both fitted to this study.
+spec fn Comparison.is_between(self, study: Study, simpler: Model, fuller: Model) -> Bool {
+  trend.fit(study, simpler) returns simpler_fit
+    and trend.fit(study, fuller) returns fuller_fit
+    and identical(self, compare(simpler_fit, fuller_fit))
+}
+
 // A decision holds the tests that led to it.
 pub type Decision =
   | single_lot
@@ -39,8 +46,20 @@ pub spec fn Decision.follows(self, levels: Levels) -> Bool {
   }
 }
 
+// The slopes' test is of parallel lines against separate ones, and the intercepts' is of one line
+// against parallel ones.
+pub spec fn Decision.is_about(self, study: Study) -> Bool {
+  match self {
+    :single_lot => study.lots.size == 1
+    :separate(slopes) => slopes.is_between(study, :parallel, :separate)
+    :parallel(slopes, intercepts) | :pooled(slopes, intercepts) => slopes.is_between(
+      study, :parallel, :separate,
+    ) and intercepts.is_between(study, :pooled, :parallel)
+  }
+}
+
 pub fn decide(study: Study, levels: Levels) -> Decision {
-  claim if succeeds { result.follows(levels) }
+  claim if succeeds { result.is_about(study) and result.follows(levels) }
   claim if succeeds { (result is :single_lot) == (study.lots.size == 1) }
 
   if study.lots.size == 1 { return :single_lot }
@@ -58,6 +77,11 @@ pub fn decide(study: Study, levels: Levels) -> Decision {
 
 // Tests whether the fuller model fits better than the simpler one by more than chance.
 fn compare(simpler: Fit, fuller: Fit) -> Comparison {
+  // The p-value is that of the statistic and the degrees of freedom that are printed beside it.
+  claim result.numerator == simpler.freedom - fuller.freedom
+    and result.denominator == fuller.freedom
+  claim identical(result.p, distributions.f_tail(result.f, result.numerator, result.denominator))
+
   numerator = simpler.freedom - fuller.freedom
 
   // If the two fit equally well, rounding can leave the difference just under zero.
