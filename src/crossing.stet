@@ -47,6 +47,16 @@ pub spec fn is_within(band: Band, limit: Limit, step: Int) -> Bool {
 // `after` holds the last step before the bound leaves the limit, so it's rounded down.
 pub type Crossing = at_start | after(Step) | not_found
 
+// This doesn't use `safe_steps`, so that it also pins the step that's printed.
+pub spec fn Crossing.is_first_of(self, band: Band, limit: Limit) -> Bool {
+  match self {
+    :at_start => not is_within(band, limit, 0)
+    :after(last) => (every step in 0..=last { is_within(band, limit, step) })
+      and not is_within(band, limit, last + 1)
+    :not_found => every step in 0..=200 * 12 * steps_per_month { is_within(band, limit, step) }
+  }
+}
+
 pub fn Crossing.month(self) -> F64? {
   match self {
     :at_start => 0.0
@@ -65,6 +75,7 @@ pub fn Crossing.safe_steps(self) -> Int {
 }
 
 pub fn first_crossing(band: Band, limit: Limit) -> Crossing {
+  claim result.is_first_of(band, limit)
   claim every step in 0..result.safe_steps() { is_within(band, limit, step) }
   claim result is :not_found or not is_within(band, limit, result.safe_steps())
 

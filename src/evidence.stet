@@ -31,6 +31,10 @@ pub fn Evidence.worst_lot(self) -> read Lot { @study.lots[@shelf_life.worst] }
 pub fn Evidence.youngest_lot(self) -> read Lot { @study.lots[@youngest] }
 
 pub fn analyze(study: Study, criteria: Criteria) -> Evidence {
+  claim if succeeds {
+    identical(result.study, study) and identical(result.criteria, criteria)
+  }
+
   // Each lot has a band, from the model that the tests of this study allow.
   claim if succeeds {
     result.decision.is_about(study) and result.decision.follows(criteria.levels)
@@ -68,6 +72,23 @@ pub fn analyze(study: Study, criteria: Criteria) -> Evidence {
     steps = result.shelf_life.first_crossing().safe_steps()
     not is_within(result.bands[result.shelf_life.worst], criteria.limit, steps)
   }
+
+  // Each lot's crossing is that of its own band.
+  claim if succeeds {
+    result.shelf_life.has_crossings_of(result.bands, criteria.limit)
+  }
+
+  // No lot's data ends before that of the one that's called the youngest, and the cap counts from
+  // it.
+  claim if succeeds {
+    every lot in study.lots { result.youngest_lot().span().last <= lot.span().last }
+  }
+
+  claim if succeeds {
+    criteria.extension.ends_at(result.shelf_life.cap, result.youngest_lot().span().last)
+  }
+
+  claim if succeeds { result.shelf_life.names_its_reason() }
 
   decision = pooling.decide(study, criteria.levels)
   fit = trend.fit(study, decision.model())

@@ -14,8 +14,14 @@ pub spec fn Extension.allows(self, whole_months: Int, data_end: Age) -> Bool {
     and whole_months * 10_000 * 10_000 <= data_end.units * @factor.units
 }
 
+// Whether `cap` is the tighter of the two limits, cut to four decimal places.
+pub spec fn Extension.ends_at(self, cap: Months, data_end: Age) -> Bool {
+  cap.units == min(data_end.units + @months.units, data_end.units * @factor.units / 10_000)
+}
+
 // The furthest month that may be claimed from data that ends at `data_end`.
 fn Extension.cap(self, data_end: Age) -> Months {
+  claim @ends_at(result, data_end)
   claim data_end <= result <= data_end + @months
   claim @allows(result.to_int(:floor), data_end)
   claim not @allows(result.to_int(:floor) + 1, data_end)
@@ -35,6 +41,26 @@ pub data ShelfLife {
 }
 
 pub fn ShelfLife.first_crossing(self) -> Crossing { @crossings[@worst] }
+
+pub spec fn ShelfLife.has_crossings_of(self, bands: [Band], limit: Limit) -> Bool {
+  @crossings.size == bands.size
+    and @worst < bands.size
+    and (every i, band in bands { @crossings[i].is_first_of(band, limit) })
+}
+
+// The bound is named if it crosses by the next whole month, even when the cap is in that month too.
+pub spec fn ShelfLife.names_its_reason(self) -> Bool {
+  crosses_by_next_month = match @first_crossing() {
+    :at_start => @months == 0
+    :after(step) => @months == step / steps_per_month
+    :not_found => false
+  }
+
+  match @limited_by {
+    :bound => crosses_by_next_month
+    :extension => not crosses_by_next_month and @months == @cap.to_int(:floor)
+  }
+}
 
 // `bands` has one for each lot.
 pub fn estimate(bands: [Band], limit: Limit, data_end: Age, extension: Extension) -> ShelfLife {
@@ -61,6 +87,10 @@ pub fn estimate(bands: [Band], limit: Limit, data_end: Age, extension: Extension
   claim every band in bands {
     every step in 0..result.first_crossing().safe_steps() { is_within(band, limit, step) }
   }
+
+  claim result.has_crossings_of(bands, limit)
+  claim extension.ends_at(result.cap, data_end)
+  claim result.names_its_reason()
 
   crossings = bands.map(band => first_crossing(band, limit))
   worst = worst_lot(bands, crossings, limit)
