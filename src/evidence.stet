@@ -31,6 +31,10 @@ pub fn Evidence.worst_lot(self) -> read Lot { @study.lots[@shelf_life.worst] }
 pub fn Evidence.youngest_lot(self) -> read Lot { @study.lots[@youngest] }
 
 pub fn analyze(study: Study, criteria: Criteria) -> Evidence {
+  // Only a fit refuses a study, and pooling never rescues lots that couldn't be fitted apart.
+  claim if trend.can_fit(study) { succeeds }
+  claim if succeeds { trend.fit(study, :separate) returns _ }
+
   claim if succeeds {
     identical(result.study, study) and identical(result.criteria, criteria)
   }

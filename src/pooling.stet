@@ -62,6 +62,8 @@ pub fn decide(study: Study, levels: Levels) -> Decision {
   claim if succeeds { result.is_about(study) and result.follows(levels) }
   claim if succeeds { (result is :single_lot) == (study.lots.size == 1) }
 
+  claim if trend.can_fit(study) { succeeds }
+
   if study.lots.size == 1 { return :single_lot }
   separate = trend.fit(study, :separate)
   parallel = trend.fit(study, :parallel)

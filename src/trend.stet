@@ -1,7 +1,7 @@
 // Least-squares trend lines, and the confidence bands around them.
 import math
 import ./distributions { Freedom }
-import ./study { Measurement, Span, Study, span_of }
+import ./study { Lot, Measurement, Span, Study, span_of }
 
 // What the lots share: nothing, a slope, or a whole line.
 pub type Model = separate | parallel | pooled
@@ -47,7 +47,31 @@ pub Unfit is Shown {
 // Scatter below this fraction of the values is only the arithmetic's own rounding.
 const rounding_noise = 1e-12
 
+spec fn has_one_month(lot: Lot) -> Bool {
+  every taken in lot.measurements { taken.month == lot.measurements[0].month }
+}
+
+// Each intercept and each slope uses up one measurement.
+spec fn spare_measurements(study: Study, model: Model) -> Int {
+  intercepts = if model == :pooled { 1 } else { study.lots.size }
+  slopes = if model == :separate { study.lots.size } else { 1 }
+  study.lots.sum(lot => lot.measurements.size) - intercepts - slopes
+}
+
 pub fn fit(study: Study, model: Model) -> Fit {
+  // A study is refused exactly when it can't give a band, and for the first reason that applies.
+  claim if any lot in study.lots { has_one_month(lot) } {
+    fails Unfit.one_month(name)
+      and (any lot in study.lots { lot.name == name and has_one_month(lot) })
+  } else if spare_measurements(study, model) < 1 {
+    fails Unfit.too_few
+  } else if squared_error_around(best_lines(study, model), study)
+      <= rounding_error(study.measurements()) {
+    fails Unfit.no_scatter
+  } else {
+    succeeds
+  }
+
   claim if succeeds { result.lines.size == study.lots.size }
 
   // A line rests on its own lot's measurements, or on those of all the lots if they're pooled.
@@ -75,12 +99,12 @@ pub fn fit(study: Study, model: Model) -> Fit {
     }
   }
 
-  // Each intercept and each slope uses up one measurement.
+  // The scatter is that of the measurements around these very lines.
   claim if succeeds {
-    intercepts = if model == :pooled { 1 } else { study.lots.size }
-    slopes = if model == :separate { study.lots.size } else { 1 }
-    result.freedom == study.lots.sum(lot => lot.measurements.size) - intercepts - slopes
+    identical(result.squared_error, squared_error_around(result.lines, study))
   }
+
+  claim if succeeds { result.freedom == spare_measurements(study, model) }
 
   for lot in study.lots {
     span = lot.span()
@@ -91,16 +115,29 @@ pub fn fit(study: Study, model: Model) -> Fit {
   freedom =
     Freedom.of(measurements.size - parameter_count(model, study.lots.size)) else fail Unfit.too_few
   lines = best_lines(study, model)
-  var squared_error = 0.0
-  for index, lot in study.lots {
-    squared_error += lot.measurements.sum(taken => lines[index].residual(taken).powi(2))
-  }
-
-  if squared_error <= measurements.sum(taken => (taken.value * rounding_noise).powi(2)) {
-    fail Unfit.no_scatter
-  }
-
+  squared_error = squared_error_around(lines, study)
+  if squared_error <= rounding_error(measurements) { fail Unfit.no_scatter }
   Fit { lines, squared_error, freedom }
+}
+
+pub spec fn can_fit(study: Study) -> Bool {
+  fit(study, :separate) returns _
+    and fit(study, :parallel) returns _
+    and fit(study, :pooled) returns _
+}
+
+fn squared_error_around(lines: [Line], study: Study) -> F64 {
+  var total = 0.0
+  for index, lot in study.lots {
+    total += lot.measurements.sum(taken => lines[index].residual(taken).powi(2))
+  }
+
+  total
+}
+
+// The most squared error that rounding alone could leave.
+fn rounding_error(measurements: [Measurement]) -> F64 {
+  measurements.sum(taken => (taken.value * rounding_noise).powi(2))
 }
 
 fn parameter_count(model: Model, lot_count: Size) -> Int {
