@@ -1,7 +1,7 @@
 // The whole analysis of a study. The report and the figure only present what it finds.
 import ./crossing { Limit, is_within, steps_per_month }
 import ./pooling { Decision, Levels }
-import ./shelf_life { Extension, ShelfLife, estimate }
+import ./shelf_life { Extension, ShelfLife, breaks_ties, estimate }
 import ./study { Lot, Study }
 import ./trend { Band, Confidence, Fit }
 
@@ -80,6 +80,10 @@ pub fn analyze(study: Study, criteria: Criteria) -> Evidence {
   // Each lot's crossing is that of its own band.
   claim if succeeds {
     result.shelf_life.has_crossings_of(result.bands, criteria.limit)
+  }
+
+  claim if succeeds {
+    breaks_ties(result.shelf_life.worst, result.bands, result.shelf_life.crossings, criteria.limit)
   }
 
   // No lot's data ends before that of the one that's called the youngest, and the cap counts from

@@ -66,6 +66,19 @@ fn write_output(found: Evidence, options: Options) {
 }
 
 fn run(options: Options) {
+  // What's presented is the analysis of the study as it was read, at the thresholds that were
+  // given.
+  claim before analyze(analyzed, criteria) {
+    Study.from_csv returned analyzed and identical(criteria, options.criteria())
+  }
+
+  claim before figure.render(shown, _) { analyze returned shown }
+  claim before report.render(shown, _) { analyze returned shown }
+
+  // Refused data leaves an earlier figure alone, and no report is printed without its figure.
+  claim before io.save_or_print(_, _) { analyze returned _ }
+  claim before report.render(_, _) { io.save_or_print returned _ }
+
   input = read_input(options) catch e { fail Failure { problem: :bad_command, message: "{e}" } }
 
   text = input.utf8() else fail Failure { problem: :bad_data, message: "the data isn't UTF-8" }

@@ -89,6 +89,7 @@ pub fn estimate(bands: [Band], limit: Limit, data_end: Age, extension: Extension
   }
 
   claim result.has_crossings_of(bands, limit)
+  claim breaks_ties(result.worst, bands, result.crossings, limit)
   claim extension.ends_at(result.cap, data_end)
   claim result.names_its_reason()
 
@@ -111,15 +112,33 @@ fn whole_months_before(crossing: Crossing) -> Int? {
   }
 }
 
-// Of lots that cross at the same step, the worst is the one that's furthest outside the limit.
+// Of lots that cross at the same step, the worst is the one that's furthest outside the limit. A
+// bound that's NaN can't be ranked, so then this says nothing.
+pub spec fn breaks_ties(worst: Size, bands: [Band], crossings: [Crossing], limit: Limit) -> Bool {
+  steps = crossings[worst].safe_steps()
+  month = month_at(steps)
+  (any i, other in crossings { limit.bound(bands[i], month_at(other.safe_steps())).is_nan() })
+    or (every i, other in crossings {
+      other.safe_steps() != steps or match limit.side {
+        :lower => bands[worst].lower(month) <= bands[i].lower(month)
+        :upper => bands[worst].upper(month) >= bands[i].upper(month)
+      }
+    })
+}
+
 fn worst_lot(bands: [Band], crossings: [Crossing], limit: Limit) -> Size {
-  require crossings.size > 0
+  require crossings.size > 0, crossings.size == bands.size
 
   claim result < crossings.size
   claim every other in crossings { crossings[result].safe_steps() <= other.safe_steps() }
+  claim breaks_ties(result, bands, crossings, limit)
 
   var worst: Size = 0
   for index, candidate in crossings {
+    invariant worst < max(index, 1)
+    invariant every i in 0..index { crossings[worst].safe_steps() <= crossings[i].safe_steps() }
+    invariant breaks_ties(worst, bands, crossings[..max(index, 1)], limit)
+
     steps = candidate.safe_steps()
     fewest = crossings[worst].safe_steps()
     to_beat = Limit { ..limit, value: limit.bound(bands[worst], month_at(steps)) }
