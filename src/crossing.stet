@@ -58,6 +58,9 @@ pub spec fn Crossing.is_first_of(self, band: Band, limit: Limit) -> Bool {
 }
 
 pub fn Crossing.month(self) -> F64? {
+  claim (result is none) == (self is :not_found)
+  claim if result is some(month) { month == month_at(max(@safe_steps() - 1, 0)) }
+
   match self {
     :at_start => 0.0
     :after(step) => month_at(step)

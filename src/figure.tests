@@ -1,6 +1,6 @@
 // These tests read the finished SVG, and measure its shapes against its own labeled axes.
 import ./crossing { Limit, Side }
-import ./readback { page_of, tolerance }
+import ./readback { is_inside, page_of, tolerance }
 import ./evidence { Criteria, analyze }
 import ./panel { lot_color }
 import ./samples { Plan, at_least, study_of }
@@ -13,6 +13,8 @@ test "every measurement and residual is drawn where the axes say, in its lot's c
   plot = each("trend-plot", "residual-plot")
   ruler = page.ruler(plot)
   var markers = page.find(plot, "path")
+  area = page.area(plot)
+  expect markers.all(drawn => is_inside(drawn.points[0], area))
   for index, lot in found.study.lots {
     for taken in lot.measurements {
       drawn = markers.remove(0)
@@ -94,10 +96,60 @@ test "the figure says all that the report does" (plan: Plan) {
 }
 
 test "the legend names a worst lot only if the lots aren't pooled" {
-  (lot_b, label) =
-    each(("B,0,5 B,0,7 B,4,3 B,4,5", "B (worst lot)"), ("B,0,9 B,0,11 B,4,7 B,4,9", "B"))
+  (lot_b, label) = each(
+    ("B,0,9 B,0,11 B,4,1 B,4,3", "B (worst lot)"),
+    ("B,0,5 B,0,7 B,4,3 B,4,5", "B (worst lot)"),
+    ("B,0,9 B,0,11 B,4,7 B,4,9", "B"),
+  )
   page = page_of(analyze(study_of("A,0,9 A,0,11 A,4,7 A,4,9 {lot_b}"), at_least(1.0)))
   expect page.find("legend", "text")[..2].map(drawn => drawn.words) == ["A", label]
+}
+
+test "no lot is called the worst if none crosses" {
+  found = analyze(study_of("A,0,9 A,0,11 A,4,29 B,0,9 B,0,11 B,4,49"), at_least(-9.0))
+  expect found.decision is :separate(_) and found.shelf_life.first_crossing() is :not_found
+  expect page_of(found).find("legend", "text")[..2].map(drawn => drawn.words) == ["A", "B"]
+}
+
+test "a lot has the same marker in both plots, the legend and the table" (plan: Plan) {
+  found = analyze(plan.study(), at_least(8.5))
+  page = page_of(found)
+  keys = page.find("legend", "path").map(drawn => drawn.tag)
+  expect keys.size == found.study.lots.size
+  expect keys.all(key => keys.count(other => other.get("d") == key.get("d")) == 1)
+
+  plotted = List
+    .filled_by(keys.size, lot => List.filled(found.study.lots[lot].measurements.size, keys[lot]))
+    .flat_map(markers => markers)
+  expect page.elements.map(drawn => drawn.tag).filter(tag => tag.name == "path")
+    == plotted + keys + plotted + keys
+}
+
+test "the legend's band has its bound on the limit's side" (side: Side) {
+  criteria = Criteria { ..at_least(0.0), limit: Limit { side, value: 5.0 }, confidence: 0.975 }
+  page = page_of(analyze(study_of("A,0,9 A,0,11 A,4,7 A,4,9"), criteria))
+  heights = page.find("legend", "polygon")[0].points.map(corner => corner.y)
+  edge = if side == :lower { heights.max() } else { heights.min() }
+  expect edge == page.find("legend", "polyline")[2].points[0].y
+  expect page.find("legend", "text")[3].words.ends_with("one-sided 97.5% {side.name} bound")
+}
+
+test "the leftover errors have two standard deviations shaded, over the measured months" {
+  // Each value is 1 from the line, with 2 degrees of freedom, so the variance is 2.
+  page = page_of(analyze(study_of("A,1,9 A,1,11 A,4,7 A,4,9"), at_least(1.0)))
+  ruler = page.ruler("residual-plot")
+  corners = page.find("residual-plot", "polygon")[0].points
+  reach = 2.0 * 2.0.sqrt()
+  expect ruler.shows(corners[0], 1.0, reach) and ruler.shows(corners[2], 4.0, -reach)
+}
+
+test "an outlier, and a lot that outlasts the cap, stay in view" {
+  outlier = each(1, 19)
+  rows = "A,0,10 A,36,10 ".repeat(12) + "A,18,{outlier} B,0,6 B,0,6 B,3,5 B,3,5"
+  page = page_of(analyze(study_of(rows), at_least(5.0)))
+  plot = each("trend-plot", "residual-plot")
+  area = page.area(plot)
+  expect page.find(plot, "path").count(drawn => is_inside(drawn.points[0], area)) == 29
 }
 
 table OddMonth | text: Str {

@@ -2,7 +2,7 @@
 import html
 import ./evidence { Evidence }
 import ./figure { Labels }
-import ./svg { Point }
+import ./svg { Area, Point }
 
 // An element, with the classes of the groups around it, and its points on the page.
 pub data Drawn { tag: html.Tag, classes: List<Text>, points: List<Point>, words: Text = "" }
@@ -71,6 +71,18 @@ pub fn Page.ruler(self, plot: Str) -> Ruler {
   }
 
   ruler
+}
+
+// What a plot's grid covers.
+pub fn Page.area(self, plot: Str) -> Area {
+  grid = Page { elements: @find(plot, "polyline") }.find("frame", "polyline")
+  ends = grid.flat_map(line => line.points)
+  (xs, ys) = (ends.map(end => end.x).sorted(), ends.map(end => end.y).sorted())
+  Area { left: xs[0], top: ys[0], right: xs[xs.size - 1], bottom: ys[ys.size - 1] }
+}
+
+pub fn is_inside(point: Point, area: Area) -> Bool {
+  area.left <= point.x <= area.right and area.top < point.y < area.bottom
 }
 
 fn place_of(ticks: [(F64, F64)], number: F64) -> F64 {

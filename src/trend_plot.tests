@@ -2,7 +2,7 @@
 import ./crossing { Limit, Side }
 import ./distributions
 import ./evidence { Criteria, analyze }
-import ./readback { Drawn, Page, Ruler, page_of, tolerance }
+import ./readback { Drawn, Page, Ruler, is_inside, page_of, tolerance }
 import ./samples { Plan, at_least, study_of }
 import ./shelf_life { Extension }
 import ./textbook
@@ -138,10 +138,7 @@ fn expect_ring_on_bound(found: Evidence) {
     heights = [max(x - tolerance, left), x + tolerance].map(near => height_at(bound, near)).sorted()
     expect (ring.x - x).abs() < tolerance and heights[0] - unseen < ring.y < heights[1] + unseen
     expect ends_of(page.find("crossing", "polyline")[0].points) == (ring.x, ring.x)
-
-    // The first shape is the one that the trends are clipped to.
-    corners = page.find("trend-plot", "polygon")[0].points
-    expect corners[0].x == left and corners[2].x == right and corners[0].y < ring.y < corners[2].y
+    expect is_inside(ring, page.area("trend-plot"))
   }
 }
 
@@ -149,10 +146,34 @@ test "the worst lot's drawn bound passes through the crossing's ring" (plan: Pla
   expect_ring_on_bound(analyze_plan(plan, side))
 }
 
-test "the axis grows to show a crossing that's after the cap" {
-  page = page_of(analyze(study_of("A,0,9 A,0,11 A,4,7 A,4,9"), at_least(-24.0)))
-  expect page.find("milestones", "text")[2].words == "First crossing: 23.47 months"
-  expect page.find("crossing", "circle").size == 1
+test "the axis grows to three times the cap to show a crossing" {
+  (least, label, rings) =
+    each((-24.0, "23.47 months", 1), (-25.0, "24.12 months, off the plot →", 0))
+  page = page_of(analyze(study_of("A,0,9 A,0,11 A,4,7 A,4,9"), at_least(least)))
+  expect page.find("milestones", "text")[2].words == "First crossing: {label}"
+  expect page.find("crossing", "circle").size == rings
+}
+
+test "the worst lot is drawn on top, and pooled lots only once" (plan: Plan) {
+  found = analyze_plan(plan, :lower)
+  fills = page_of(found).find("measured", "polygon").map(band => copy band.get("fill"))
+  if found.is_pooled() {
+    expect fills == [svg.ink]
+  } else {
+    expect fills.size == found.study.lots.size
+      and fills[fills.size - 1] == lot_color(found.shelf_life.worst)
+  }
+}
+
+test "the trends are clipped to the grid" {
+  found = analyze(study_of("A,0,9 A,0,11 A,4,7 A,4,9"), at_least(5.0))
+  source = draw(found, month_axis(found, 100.0, 900.0), "", none).content.text()
+  expect source.contains("<clipPath id='plot'><polygon")
+  expect source.contains("<g clip-path='url(#plot)'>\n<g class='trend'>")
+
+  page = page_of(found)
+  [from, _, to, _] = page.find("trend-plot", "polygon")[0].points else panic("not a rectangle")
+  expect page.area("trend-plot") == Area { left: from.x, top: from.y, right: to.x, bottom: to.y }
 }
 
 test "the tint is on the side of the limit that fails" (plan: Plan, side: Side) {
