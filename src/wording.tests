@@ -1,5 +1,9 @@
-import ./evidence { analyze }
+import ./crossing { Limit }
+import ./distributions
+import ./evidence { Criteria, analyze }
+import ./pooling { Levels }
 import ./samples { at_least, study_of }
+import ./shelf_life { Extension }
 
 const lot_a = "A,0,9 A,0,11 A,4,7 A,4,9"
 
@@ -42,4 +46,63 @@ test "the lot that limits the extension is named" {
   expect crossing_finding(found, none).summary == "First crossing: none within 200 years"
   expect cap_finding(found).detail.starts_with("The shortest record, for lot B, ends at month 4.")
   expect cautions(found).is_empty()
+}
+
+test "each test is explained with its own statistic and threshold" {
+  // The slopes are equal. Pooling adds 8 × (1/2)² to an error of 8, with 5 degrees of freedom.
+  p = distributions.f_tail(1.25, 1, 5)
+  (intercept, answer, relation) =
+    each((0.3, "Yes", "above"), (0.4, "No", "not above"), (p, "No", "not above"))
+  criteria = Criteria { ..at_least(5.0), levels: Levels { slope: 0.1, intercept } }
+  found = pooling_findings(analyze(study_of("{lot_a} B,0,10 B,0,12 B,4,8 B,4,10"), criteria))
+  expect found[0].detail == "F(1, 4) = 0.00 and p = 1.000, which is above the threshold of 0.1."
+  expect found[1].summary == "Can the lots share a whole line? {answer}"
+  expect found[1].detail.starts_with("F(1, 5) = 1.25 and p = 0.314")
+  expect found[1].detail.ends_with("which is {relation} the threshold of {intercept}.")
+}
+
+test "the reason and the crossing name whose bound it is" {
+  (lot_b, sentence, owner) = each(
+    ("", "Set by the confidence bound of lot A.", "lot A"),
+    (
+      "B,0,9 B,0,11 B,4,7 B,4,9",
+      "Set by the confidence bound of the pooled lots.",
+      "the pooled lots",
+    ),
+    (
+      "B,0,13 B,0,15 B,4,11 B,4,13",
+      "The lots cannot be pooled, so it is set by the worst lot, B.",
+      "lot B",
+    ),
+  )
+  limit = Limit { side: :upper, value: 10.0 }
+  found = analyze(study_of("{lot_a} {lot_b}"), Criteria { ..at_least(0.0), limit, confidence: 0.9 })
+  expect reason(found) == sentence
+  expect crossing_finding(found, "N").detail
+    == "The one-sided 90% upper confidence bound for the "
+      + "mean of {owner} is already above the limit of 10 N at month 0."
+}
+
+test "a crossing is called projected by its own lot's months, even if another lot covers it" {
+  // Lot B's mean reaches the limit at month 6, which is before its data or after it.
+  lot_b = each("B,12,4 B,24,-2", "B,0,10 B,4,8")
+  found = analyze(study_of("A,0,10 A,0,10.1 A,24,10 A,24,10.1 {lot_b}"), at_least(7.0))
+  expect found.shelf_life.months == 5
+  expect crossing_finding(found, none).detail
+    .ends_with("lot B goes below the limit of 7, in a projected stretch.")
+}
+
+test "the caution counts what's outside the limit, from the earliest month" {
+  found = analyze(study_of("A,9,6 A,0,8 A,6,7 B,3,7.5 B,0,9"), at_least(8.0))
+  expect cautions(found) is [caution]
+    and caution.starts_with("3 measurements are below the limit, starting at month 3.")
+}
+
+test "the cap is explained with the extension that was given" {
+  criteria = Criteria { ..at_least(5.0), extension: Extension { months: 1.5, factor: 3 } }
+  expect cap_finding(analyze(study_of(lot_a), criteria)) == Finding {
+    summary: "Extension cap: 5.5 months",
+    detail: "The data ends at month 4. The shelf life may go at most 1.5 months beyond that, and "
+      + "be at most 3 times as long.",
+  }
 }
