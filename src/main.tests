@@ -1,5 +1,5 @@
 // These tests run the real main on a simulated machine.
-import server/scenarios { CommandResult, check_all_or_nothing, read_file, run_command }
+import server/scenarios { CommandResult, check_all_or_nothing, read_file, run_command, write_file }
 
 const pooled: Str = embed "../examples/pooled.csv"
 const parallel: Str = embed "../examples/parallel.csv"
@@ -60,10 +60,40 @@ test "bad data is refused with its reason" with scenarios {
   (rows, message) = each(
     ("A,0,3\nA,three,2", "line 3: the month must be a number from 0 to 1200"),
     ("A,0,3\nA,0,2", "lot A was measured at only one month, so it has no trend"),
+    ("", "there are no measurements"),
+    ("A,0,3\nA,3,2", "two measurements for each lot leave none to estimate the scatter from"),
+    (
+      "A,0,3\nA,3,2\nA,6,1",
+      "the values lie exactly on straight lines, so they give no confidence bound",
+    ),
   )
   with_examples(() => {
     expect run_command("- --limit 1", input: "lot,month,value\n{rows}")
       == CommandResult { exit_code: 1, stderr: "shelf-life: {message}\n" }
+  })
+}
+
+test "a file that's refused leaves an earlier figure alone" with scenarios {
+  (contents, message) = each(
+    (concat(["lot,value\nA,1\n"]), "the first row has no column called month"),
+    (concat([pooled, [0xc4], ",0,3\n"]), "the data isn't UTF-8"),
+  )
+  with_examples(() => {
+    write_file("bad", contents)
+    write_file("plot.svg", "earlier")
+    expect run_command("bad --limit 1.5 -o plot.svg")
+      == CommandResult { exit_code: 1, stderr: "shelf-life: {message}\n" }
+    expect read_file("plot.svg") == "earlier"
+  })
+}
+
+test "each label reaches the figure" with scenarios {
+  with_examples(() => {
+    drawn = run_command("pooled --limit 1.5 --title Pouch --quantity Peel --unit N").stdout
+    expect drawn.contains("<title>Pouch. Shelf life: 30 months</title>")
+    for label in ["Pouch", "Peel (N)", "Residual (N)", "Lower limit: 1.5 N"] {
+      expect drawn.contains(">{label}</text>")
+    }
   })
 }
 

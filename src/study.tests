@@ -15,9 +15,20 @@ test "a spreadsheet's export is read" {
 
 expect rows(Study.from_csv("lot,month,value\nA,0,1\n, ,\nA,3,2\n")) == ["A 0 1", "A 3 2"]
 
+test "names are the same lot if they differ only in spaces or in how an accent is encoded" {
+  study = Study.from_csv("lot,month,value\n\u{e9},0,1\n\u{a0}e\u{301} ,3,2\na,0,3\nA,0,4\n")
+  expect study.lots.map(lot => "{lot.name} {lot.measurements.size}") == ["\u{e9} 2", "a 1", "A 1"]
+}
+
+// Rounding up could add a month to the cap, and a float's 4.35 is just under 4.35.
+expect parse_month("11.99999") == 11.9999 and parse_month("4.35") == 4.35
+
 test "a bad cell is refused with its line and column" {
   (row, column) = each(
     (",0,1", Column.lot),
+    (",,1", Column.lot),
+    (",0,", Column.lot),
+    ("A,,", Column.month),
     ("A\u{1b},0,1", Column.lot),
     ("A,,1", Column.month),
     ("A,-0.00001,1", Column.month),
@@ -41,12 +52,21 @@ expect Study.from_csv("lot,month,value\n") fails ReadError.no_measurements
 // A decimal comma mustn't be read as the value 2 and a spare cell.
 expect Study.from_csv("lot,month,value\nA,0,2,5\n") fails csv.ParseError { line: 2, .. }
 
+test "a file in which measurements could go unread is refused" {
+  (text, expected) = each(
+    ("lot,month,value,Value\nA,0,1,2\n", csv.ErrorKind.duplicate_column),
+    ("lot,month,value,note\nA,0,1,\"torn\nA,3,2,\n", csv.ErrorKind.unclosed_quote),
+    ("lot,month,value\nA,0,1\nA,3\nA,6,2\n", csv.ErrorKind.wrong_cell_count),
+  )
+  expect Study.from_csv(text) fails csv.ParseError { kind, .. } and kind == expected
+}
+
 type Name = a | b | c
 
 test "every row reaches its own lot" (written: List<(Name, u8, i16)>) {
   if written.is_empty() { return }
   lines = written.map(((lot, month, value)) => "{lot.name},{month},{value}\n")
-  study = Study.from_csv("lot,month,value\n" + lines.join(""))
+  study = Study.from_csv(("lot,month,value\n" + lines.join("")).replace(",", each(",", ";", "\t")))
   expect rows(study).sorted()
     == written.map(((lot, month, value)) => "{lot.name} {month} {value}").sorted()
 }

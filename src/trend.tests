@@ -33,6 +33,10 @@ test "a large offset doesn't swamp the scatter" {
   expect fit(study, :separate).squared_error == 4.0
 }
 
+test "scatter in the eleventh digit is still scatter" {
+  expect fit(study_of("A,0,1 A,1,1.00000000001 A,2,1"), :separate) succeeds
+}
+
 test "data that can't give a band is refused" {
   expect fit(study_of("A,0,3 A,3,2 A,6,2 B,3,1 B,3,2"), :separate) fails Unfit.one_month(lot: "B")
   expect fit(study_of("A,0,3 A,3,2 B,0,4 B,3,2"), :separate) fails :too_few
