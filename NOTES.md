@@ -38,4 +38,5 @@ SPEC.md names no standard. Where it's silent, the program follows the method of 
   A later crossing is named at the plot's right edge.
 - The months before a line's first measurement are projected too. A pooled line counts as measured
   from the earliest measurement of any lot to the latest.
-- `--out` replaces its file whole or not at all, and refuses to be the file that's named as input.
+- `--out` replaces its file whole or not at all, and refuses to be the input, whether that's named
+  or redirected with `<`.

@@ -50,12 +50,22 @@ table Problem | exit_code: u8 {
 type Failure { problem: Problem, message: Text }
 
 fn read_input(options: Options) -> List<u8> {
-  source = options.file.path()
-  if source is some(path) and options.out is some(out) and io.is_same_file(path, out.path()) {
-    fail error.other("--out would overwrite the measurements")
+  if options.file.path() is some(path) {
+    refuse_to_overwrite(io.stat(path), options.out)
+    return io.reader(path).read_all()
   }
 
-  io.reader_or_stdin(source).read_all()
+  // After `< file`, standard input is a file that --out could name too.
+  redirected = io.open_stdin() else return io.read_stdin()
+  refuse_to_overwrite(redirected.stat(), options.out)
+  redirected.read_all()
+}
+
+fn refuse_to_overwrite(input: io.Stat?, out: cli.File?) {
+  (some(source), some(file)) = (input, out) else return
+  if io.stat(file.path()) is some(target) and source.is_same_file(target) {
+    fail error.other("--out would overwrite the measurements")
+  }
 }
 
 fn write_output(found: Evidence, options: Options) {

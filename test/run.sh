@@ -23,6 +23,13 @@ expect_exit 0 "$PROGRAM" small.csv --limit 5 -o small.svg
 expect_text out 'Shelf life: 4 months'
 expect_text small.svg 'Shelf life: 4 months'
 
+# The simulated machine has no redirected files, so they're tested here.
+expect_exit 0 "$PROGRAM" - --limit 5 -o small.svg < small.csv
+expect_text out 'Shelf life: 4 months'
+expect_exit 2 "$PROGRAM" - --limit 5 -o small.csv < small.csv
+expect_text err 'would overwrite the measurements'
+expect_text small.csv 'lot,month,value'
+
 expect_exit 2 "$PROGRAM" missing --limit 5
 expect_text err 'no such file or folder'
 
