@@ -43,18 +43,47 @@ It exits with 0 when it has a result, even if that's no shelf life, with 1 for d
 
 ## What's proved, and what's only tested
 
+The proofs take the statistical formulas as given. They show that each is applied to the right data,
+and that the right result is drawn from it.
+
 Proved, for every study that gets a result:
 - The shelf life is within the allowed extension beyond every lot's last measurement.
 - Unless it's 0, every lot's computed bound is within the limit at each hundredth of a month in it.
-- One more month would break one of those two rules.
-- No lot's bound crosses at an earlier hundredth than that of the lot that's picked as the worst.
+- One more month would break one of those two rules, and the result records which. If it would break
+  both, that's the bound.
+- The cap is the tighter of the extension's two limits, counted from the lot whose data ends first.
+- Each lot's crossing is where its own bound first leaves the limit, within 200 years.
+- No lot's bound crosses at an earlier hundredth than that of the lot that's picked as the worst. Of
+  those that tie, none is further outside the limit, provided that the bounds are numbers.
 - Lots share a slope, and then a line, exactly when the computed p-values are above the thresholds.
-- A stretch that's classed as measured lies between its line's first and last month, and one that's
-  classed as projected lies outside them.
+  The first compares this study's parallel and separate fits, and the second its pooled and parallel.
+- Parallel lots have one slope and keep their own means. Pooled lots have one line, fitted to every
+  measurement. Separate lots each have the line that they'd have alone.
+- Each lot's band is around its own line, and uses the given confidence, and the chosen fit's scatter
+  and degrees of freedom.
+- A line's measured months run from its lot's first measurement to its last, or over those of all the
+  lots if they're pooled.
+- The stretches cover the months from 0 to a given end, with no gap or overlap. One that's classed as
+  measured lies within the measured months, and one that's classed as projected lies outside them.
+  The two classes have different dashes, and the projected one has a paler shade.
+- The figure and the report are handed the analysis of the study that was read.
+
+Proved, about refusals:
+- The analysis refuses a study only if one of its three fits does, and always if the separate fit
+  does. A fit refuses exactly when a lot has only one month, no measurement is left to estimate the
+  scatter from, or the computed scatter is no more than rounding noise.
+- Refused data never reaches the step that saves or prints the figure.
+
+It isn't proved that a run finishes without a panic. Some indexes and conversions are checked as the
+program runs, and tests try it on extreme and damaged input.
 
 Only tested:
-- The arithmetic behind the bounds and p-values. It's compared with printed tables, numerical
-  integration and a separate matrix regression, and with the truth in 2,000 simulated studies.
-- The drawing, including that projected stretches are dashed. The tests measure the finished SVG
-  against its own axes.
-- Reading the CSV and the options, the refusals, the wording, and saving the file.
+- The arithmetic behind the lines, the scatter, the bounds and the p-values. It's compared with
+  printed tables, numerical integration and a separate matrix regression, and with the truth in 2,000
+  simulated studies.
+- The drawing, including that projected stretches are dashed and paler. The tests measure the finished
+  SVG against its own axes, and set each line, band and bound beside the matrix regression's. They
+  also check that the worst bound passes through the crossing's ring.
+- The sentences and the table, including that they print the right part of the result.
+- Reading the CSV, including that no row is lost, and turning the options into thresholds.
+- The messages and exit codes, and saving the file.
