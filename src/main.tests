@@ -87,6 +87,16 @@ test "a file that's refused leaves an earlier figure alone" with scenarios {
   })
 }
 
+test "ditto marks in a column of notes can't hide a weak package" with scenarios {
+  input = "lot,month,value,note\nA,0,9,ok\nA,0,11,ok\nA,4,9,ok\nA,4,8,\"\nA,4,1,\"\n"
+  with_examples(() => {
+    expect run_command("- --limit 5 -o plot.svg", input: input) == CommandResult {
+      exit_code: 1,
+      stderr: "shelf-life: line 5: a quote joins lines that look like separate rows\n",
+    }
+  })
+}
+
 test "each label reaches the figure" with scenarios {
   with_examples(() => {
     drawn = run_command("pooled --limit 1.5 --title Pouch --quantity Peel --unit N").stdout
