@@ -70,3 +70,40 @@ test "every row reaches its own lot" (written: List<(Name, u8, i16)>) {
   expect rows(study).sorted()
     == written.map(((lot, month, value)) => "{lot.name} {month} {value}").sorted()
 }
+
+table Note | text: Str {
+  plain    | "ok"
+  ditto    | `"`
+  opening  | `"torn`
+  closing  | `1"`
+  quoted   | `"torn, 1"" wide"`
+  wrapped  | "\"torn\nat the top, left, right, bottom, middle, seam\""
+}
+
+type Place = Int where 0 <= it <= 3
+
+// A line of CSV, with one more cell at `place`.
+fn line_with(take cells: List<Text>, place: Place, extra: Str, separator: Str) -> Text {
+  cells.insert(place, extra)
+  "{cells.join(separator)}\n"
+}
+
+test "whatever quotes the notes have, every row is read or the file is refused" {
+  (place, separator) = (each(0..=3), each(",", ";", "\t"))
+  for heading in Note.all {
+    for first in Note.all {
+      for last in Note.all {
+        text = line_with(["lot", "month", "value"], place, heading.text, separator)
+          + line_with(["A", "0", "1"], place, first.text, separator)
+          + line_with(["B", "3", "2"], place, "", separator)
+          + line_with(["C", "6", "3"], place, last.text, separator)
+        study = Study.from_csv(text) catch _ {
+          expect [heading, first, last].any(note => note is :ditto | :opening | :closing)
+          continue
+        }
+
+        expect rows(study) == ["A 0 1", "B 3 2", "C 6 3"]
+      }
+    }
+  }
+}
