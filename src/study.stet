@@ -74,12 +74,17 @@ pub table Column | expected: Str {
   value          | "a number that's 0, or from 1e-100 to 1e100 in size"
 }
 
-pub type ReadError = missing_column(Column) | bad_cell(line: Int, column: Column) | no_measurements
+pub type ReadError =
+  | missing_column(Column)
+  | joined_rows(line: Int)
+  | bad_cell(line: Int, column: Column)
+  | no_measurements
 
 pub ReadError is Shown {
   fn text(self) -> Text {
     match self {
       :missing_column(column) => "the first row has no column called {column.name}"
+      :joined_rows(line) => "line {line}: a quote joins lines that look like separate rows"
       :bad_cell(line, column) => "line {line}: the {column.name} must be {column.expected}"
       :no_measurements => "there are no measurements"
     }
@@ -88,7 +93,9 @@ pub ReadError is Shown {
 
 // Reads the columns lot, month and value, in any order and case, and ignores any others.
 pub fn Study.from_csv(text: Str) -> Study {
-  var reader = csv.named_reader(text, csv.guess_separator(text))
+  separator = csv.guess_separator(text)
+  var reader = csv.named_reader(text, separator)
+  if joins_rows(reader.names, separator) { fail ReadError.joined_rows(line: reader.line) }
   reader.rename_columns(name => name.trim().lower_ascii())
   for column in Column.all {
     if not reader.names.any(name => name == column.name) { fail ReadError.missing_column(column) }
@@ -98,6 +105,7 @@ pub fn Study.from_csv(text: Str) -> Study {
   while reader.next() {
     // A spreadsheet writes a blank row as a run of separators.
     if reader.row.all(cell => cell.is_blank()) { continue }
+    if joins_rows(reader.row, separator) { fail ReadError.joined_rows(line: reader.line) }
     name = read_cell(reader, :lot, parse_name)
     month = read_cell(reader, :month, parse_month)
     value = read_cell(reader, :value, parse_value)
@@ -106,6 +114,16 @@ pub fn Study.from_csv(text: Str) -> Study {
 
   if by_lot.is_empty() { fail ReadError.no_measurements }
   Study { lots: by_lot.map((name, measurements) => Lot { name, measurements }) }
+}
+
+// Two stray quotes, such as ditto marks, turn the rows between them into one cell. A note may also
+// have several lines, but they're seldom both as wide as a row and hold a number or a heading.
+fn joins_rows(row: [Text], separator: csv.Separator) -> Bool {
+  row.join("{Char(separator)}").lines().count(line => {
+    cells = line.split(separator).map(cell => cell.trim().lower_ascii())
+    cells.size >= row.size
+      and cells.any(cell => cell.to_float() is not none or Column.from_name(cell) is not none)
+  }) > 1
 }
 
 fn read_cell<T>(reader: csv.Reader, column: Column, parse: fn(Str) -> T?) -> T {
