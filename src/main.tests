@@ -97,6 +97,15 @@ test "ditto marks in a column of notes can't hide a weak package" with scenarios
   })
 }
 
+test "an invisible character in a pasted name doesn't split a lot" with scenarios {
+  input =
+    separate.replace("B-2412,0,", "B-2412\u{200b},0,").replace("B-2412,3,", "B-2412\u{200b},3,")
+  with_examples(() => {
+    expect run_command("- --limit 1.5 --unit 'N/15 mm' -o plot.svg", input: input)
+      == CommandResult { stdout: separate_report }
+  })
+}
+
 test "each label reaches the figure" with scenarios {
   with_examples(() => {
     drawn = run_command("pooled --limit 1.5 --title Pouch --quantity Peel --unit N").stdout
