@@ -20,6 +20,36 @@ test "names are the same lot if they differ only in spaces or in how an accent i
   expect study.lots.map(lot => "{lot.name} {lot.measurements.size}") == ["\u{e9} 2", "a 1", "A 1"]
 }
 
+// Every character of a kind, apart from those that a name is refused for.
+fn characters_where(is_wanted: fn(Char) -> Bool) -> List<Char> {
+  var found = List<Char>()
+  for code in 0..=0x10ffff {
+    if Char.of(u32(code)) is some(c) and is_wanted(c) and not c.is_unsafe_to_print() {
+      found.push(c)
+    }
+  }
+
+  found
+}
+
+test "no invisible character makes another lot or another column" {
+  for c in characters_where(unicode.is_default_ignorable) {
+    study = Study.from_csv("lot{c},mon{c}th,{c} value\n\u{e9},0,1\n{c} e{c}\u{301} {c},3,2\n")
+    expect rows(study) == ["\u{e9} 0 1", "\u{e9} 3 2"] and study.lots.size == 1
+    expect Study.from_csv("lot,month,value\n{c},0,1\n") fails ReadError.bad_cell(
+      line: 2,
+      column: :lot,
+    )
+  }
+}
+
+test "no kind or number of spaces makes another lot or another column" {
+  for c in characters_where(c => c.is_space()) {
+    study = Study.from_csv("lot,{c}month,value{c}\nA 1,0,1\nA{c}1,3,2\nA {c}1,6,3\nA1,0,4\n")
+    expect study.lots.map(lot => "{lot.name}: {lot.measurements.size}") == ["A 1: 3", "A1: 1"]
+  }
+}
+
 // Rounding up could add a month to the cap, and a float's 4.35 is just under 4.35.
 expect parse_month("11.99999") == 11.9999 and parse_month("4.35") == 4.35
 
