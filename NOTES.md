@@ -25,7 +25,8 @@ SPEC.md names no standard. Where it's silent, the program follows the method of 
   them. The text is UTF-8, and numbers use a decimal point. Only wholly blank rows are skipped.
 - A quoted cell may have several lines. If two lines of one row each look like a whole row, as they
   do between ditto marks (`"`), the file is refused.
-- Lot names are trimmed, and their case matters.
+- Lot names and headings are trimmed, lose their invisible characters, and have each run of spaces
+  made one. The case of a lot's name matters.
 - A month is from 0 to 1200, and is cut to four decimal places. A value or a limit is 0, or from
   1e-100 to 1e100 in size. The extension is at most 1200 months, and its factor is from 1 to 1000.
 - Each lot needs two different months, and some lot needs a third measurement. Values that lie

@@ -96,7 +96,7 @@ pub fn Study.from_csv(text: Str) -> Study {
   separator = csv.guess_separator(text)
   var reader = csv.named_reader(text, separator)
   if joins_rows(reader.names, separator) { fail ReadError.joined_rows(line: reader.line) }
-  reader.rename_columns(name => name.trim().lower_ascii())
+  reader.rename_columns(name => as_seen(name).lower_ascii())
   for column in Column.all {
     if not reader.names.any(name => name == column.name) { fail ReadError.missing_column(column) }
   }
@@ -120,7 +120,7 @@ pub fn Study.from_csv(text: Str) -> Study {
 // have several lines, but they're seldom both as wide as a row and hold a number or a heading.
 fn joins_rows(row: [Text], separator: csv.Separator) -> Bool {
   row.join("{Char(separator)}").lines().count(line => {
-    cells = line.split(separator).map(cell => cell.trim().lower_ascii())
+    cells = line.split(separator).map(cell => as_seen(cell).lower_ascii())
     cells.size >= row.size
       and cells.any(cell => cell.to_float() is not none or Column.from_name(cell) is not none)
   }) > 1
@@ -132,8 +132,15 @@ fn read_cell<T>(reader: csv.Reader, column: Column, parse: fn(Str) -> T?) -> T {
 }
 
 fn parse_name(cell: Str) -> Text? {
-  if cell.is_empty() or cell.chars.any(c => c.is_unsafe_to_print()) { return none }
-  unicode.nfc(cell)
+  name = as_seen(cell)
+  if name.is_empty() or cell.chars.any(c => c.is_unsafe_to_print()) { none } else { name }
+}
+
+// Drops the differences that the figure wouldn't show: invisible characters, the kind and number of
+// spaces, and how an accent is encoded.
+fn as_seen(cell: Str) -> Text {
+  visible = unicode.split_where(cell, unicode.is_default_ignorable).join("")
+  unicode.nfc(unicode.words(visible).join(" "))
 }
 
 // A spreadsheet that works out months from dates gives more places than a Months has.
