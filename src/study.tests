@@ -138,3 +138,25 @@ test "whatever quotes the notes have, every row is read or the file is refused" 
     }
   }
 }
+
+table Blank | text: Str {
+  empty     | ""
+  space     | " "
+  no_break  | "\u{a0}"
+  unseen    | "\u{200b}"
+  quoted    | `""`
+}
+
+test "blank rows change nothing, wherever they are" (blanks: List<(Place, List<Blank>)>) {
+  separator = each(",", ";", "\t")
+  var text = ""
+  for index, line in ["lot,month,value\n", "A,0,1\n", "B,3,2\n", ""] {
+    for (place, cells) in blanks {
+      if place == index { text += "{cells.map(cell => cell.text).join(separator)}\n" }
+    }
+
+    text += line.replace(",", separator)
+  }
+
+  expect rows(Study.from_csv(text)) == ["A 0 1", "B 3 2"]
+}
