@@ -21,8 +21,9 @@ SPEC.md names no standard. Where it's silent, the program follows the method of 
 7. Data that can't support a result is refused with a reason. No measurement is silently left out.
 
 ## Other rules
-- Columns may come in any order and case, and others are ignored. Commas, semicolons or tabs separate
-  them. The text is UTF-8, and numbers use a decimal point. Only wholly blank rows are skipped.
+- Columns may come in any order and case, and others are ignored. Commas, semicolons, tabs or bars
+  (`|`) separate them. The text is UTF-8, and numbers use a decimal point.
+- Only wholly blank rows are skipped. They may have any number of cells, and come before the header.
 - A quoted cell may have several lines. If two lines of one row each look like a whole row, as they
   do between ditto marks (`"`), the file is refused.
 - Lot names and headings are trimmed, lose their invisible characters, and have each run of spaces

@@ -93,27 +93,69 @@ pub ReadError is Shown {
 
 // Reads the columns lot, month and value, in any order and case, and ignores any others.
 pub fn Study.from_csv(text: Str) -> Study {
-  separator = csv.guess_separator(text)
-  var reader = csv.named_reader(text, separator)
-  if joins_rows(reader.names, separator) { fail ReadError.joined_rows(line: reader.line) }
-  reader.rename_columns(name => as_seen(name).lower_ascii())
+  separator = separator_of(text)
+  var reader = csv.reader(text, separator)
+  headings = read_headings(edit reader)
   for column in Column.all {
-    if not reader.names.any(name => name == column.name) { fail ReadError.missing_column(column) }
+    if not headings.has(column.name) { fail ReadError.missing_column(column) }
+  }
+
+  check_row(reader, headings, separator)
+  named = headings.filter(heading => not heading.is_empty())
+  if Set.of(named).size < named.size {
+    fail csv.ParseError { line: reader.line, kind: :duplicate_column }
   }
 
   var by_lot = Map<Text, List<Measurement>>()
-  while reader.next() {
-    // A spreadsheet writes a blank row as a run of separators.
-    if reader.row.all(cell => cell.is_blank()) { continue }
-    if joins_rows(reader.row, separator) { fail ReadError.joined_rows(line: reader.line) }
-    name = read_cell(reader, :lot, parse_name)
-    month = read_cell(reader, :month, parse_month)
-    value = read_cell(reader, :value, parse_value)
+  while next_filled_row(edit reader) {
+    check_row(reader, headings, separator)
+    name = read_cell(reader, headings, :lot, parse_name)
+    month = read_cell(reader, headings, :month, parse_month)
+    value = read_cell(reader, headings, :value, parse_value)
     by_lot.get_or_insert(name, []).push(Measurement { month, value })
   }
 
   if by_lot.is_empty() { fail ReadError.no_measurements }
   Study { lots: by_lot.map((name, measurements) => Lot { name, measurements }) }
+}
+
+const separators: [csv.Separator; 4] = [',', ';', '\t', '|']
+
+// The separator with which the header names the most columns. Only the header is asked, since notes
+// and blank rows can mislead a guess from the rows.
+fn separator_of(text: Str) -> csv.Separator {
+  separators.min_by(separator => -count_columns(text, separator)) else panic("there are some")
+}
+
+fn count_columns(text: Str, separator: csv.Separator) -> Int {
+  var reader = csv.reader(text, separator)
+
+  // A header's quotes may be valid only with its own separator.
+  headings = read_headings(edit reader) catch _ { return 0 }
+  Column.all.count(column => headings.has(column.name))
+}
+
+fn read_headings(edit reader: csv.Reader) -> List<Text> {
+  if not next_filled_row(edit reader) { return [] }
+  reader.row.map(cell => as_seen(cell).lower_ascii())
+}
+
+// A spreadsheet writes a blank row as a run of separators.
+fn next_filled_row(edit reader: csv.Reader) -> Bool {
+  while reader.next() {
+    if reader.row.any(cell => not as_seen(cell).is_empty()) { return true }
+  }
+
+  false
+}
+
+// Refuses a row whose cells may not be the ones that were meant.
+fn check_row(reader: csv.Reader, headings: [Text], separator: csv.Separator) {
+  if reader.row.size != headings.size {
+    fail csv.ParseError { line: reader.line, kind: :wrong_cell_count }
+  }
+
+  if joins_rows(reader.row, separator) { fail ReadError.joined_rows(line: reader.line) }
 }
 
 // Two stray quotes, such as ditto marks, turn the rows between them into one cell. A note may also
@@ -126,9 +168,10 @@ fn joins_rows(row: [Text], separator: csv.Separator) -> Bool {
   }) > 1
 }
 
-fn read_cell<T>(reader: csv.Reader, column: Column, parse: fn(Str) -> T?) -> T {
-  cell = reader.get(column.name) else panic("the header was checked")
-  parse(unicode.trim(cell)) else fail ReadError.bad_cell(line: reader.line, column: column)
+fn read_cell<T>(reader: csv.Reader, headings: [Text], column: Column, parse: fn(Str) -> T?) -> T {
+  place = headings.find(column.name) else panic("the header was checked")
+  cell = unicode.trim(reader.row[place])
+  parse(cell) else fail ReadError.bad_cell(line: reader.line, column: column)
 }
 
 fn parse_name(cell: Str) -> Text? {

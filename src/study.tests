@@ -77,7 +77,7 @@ test "a bad cell is refused with its line and column" {
 }
 
 expect Study.from_csv("lot,value\nA,1\n") fails ReadError.missing_column(:month)
-expect Study.from_csv("") fails ReadError.missing_column(:lot)
+expect Study.from_csv(each("", " \n,,\n")) fails ReadError.missing_column(:lot)
 expect Study.from_csv("lot,month,value\n") fails ReadError.no_measurements
 
 // A decimal comma mustn't be read as the value 2 and a spare cell.
