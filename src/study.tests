@@ -15,6 +15,7 @@ test "a spreadsheet's export is read" {
 
 expect rows(Study.from_csv("lot,month,value\nA,0,1\n, ,\nA,3,2\n")) == ["A 0 1", "A 3 2"]
 expect rows(Study.from_csv("lot,month,value\nA,0,1\n \n")) == ["A 0 1"]
+expect rows(Study.from_csv("lot,month,Unit,value,Unit\nA,0,months,1,N\n")) == ["A 0 1"]
 
 test "names are the same lot if they differ only in spaces or in how an accent is encoded" {
   study = Study.from_csv("lot,month,value\n\u{e9},0,1\n\u{a0}e\u{301} ,3,2\na,0,3\nA,0,4\n")
