@@ -161,3 +161,29 @@ test "blank rows change nothing, wherever they are" (blanks: List<(Place, List<B
 
   expect rows(Study.from_csv(text)) == ["A 0 1", "B 3 2"]
 }
+
+table Heading | text: Str {
+  note        | "note"
+  capitals    | "NOTE"
+  empty       | ""
+  space       | " "
+  similar     | "value 2"
+  listing     | `"lot, month; value|site"`
+}
+
+test "other columns change nothing, but one that's read can't come twice" (
+  others: List<(Place, Heading)>,
+  repeated: Column,
+) {
+  separator = each(",", ";", "\t", "|")
+  var header: List<Text> = [`"lot"`, "month", "value"], row: List<Text> = ["A", "0", "1"]
+  for (place, heading) in others {
+    header.insert(place, heading.text)
+    row.insert(place, "7")
+  }
+
+  expect rows(Study.from_csv("{header.join(separator)}\n{row.join(separator)}\n")) == ["A 0 1"]
+
+  doubled = line_with(header, 3, repeated.name, separator) + line_with(row, 3, "7", separator)
+  expect Study.from_csv(doubled) fails csv.ParseError { line: 1, kind: :duplicate_column }
+}
