@@ -22,7 +22,8 @@ SPEC.md names no standard. Where it's silent, the program follows the method of 
 
 ## Other rules
 - Columns may come in any order and case, and others are ignored. Commas, semicolons, tabs or bars
-  (`|`) separate them. The text is UTF-8, and numbers use a decimal point.
+  (`|`) separate them. The text is UTF-8, and numbers use a decimal point. A second lot, month or
+  value column is refused.
 - Only wholly blank rows are skipped. They may have any number of cells, and come before the header.
 - A quoted cell may have several lines. If two lines of one row each look like a whole row, as they
   do between ditto marks (`"`), the file is refused.

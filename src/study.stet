@@ -97,14 +97,14 @@ pub fn Study.from_csv(text: Str) -> Study {
   var reader = csv.reader(text, separator)
   headings = read_headings(edit reader)
   for column in Column.all {
-    if not headings.has(column.name) { fail ReadError.missing_column(column) }
+    count = headings.count(heading => heading == column.name)
+    if count == 0 { fail ReadError.missing_column(column) }
+    if count > 1 {
+      fail csv.ParseError { line: reader.line, kind: :duplicate_column }
+    }
   }
 
   check_row(reader, headings, separator)
-  named = headings.filter(heading => not heading.is_empty())
-  if Set.of(named).size < named.size {
-    fail csv.ParseError { line: reader.line, kind: :duplicate_column }
-  }
 
   var by_lot = Map<Text, List<Measurement>>()
   while next_filled_row(edit reader) {
