@@ -70,6 +70,7 @@ test "a bad cell is refused with its line and column" {
     ("A,0,NaN", Column.value),
     ("A,0,1e101", Column.value),
     ("A,0,1e-101", Column.value),
+    ("A,0,1e-400", Column.value),
   )
   expect Study.from_csv("lot,month,value\nA,0,1\n{row}\n") fails ReadError.bad_cell(
     line: 3,
