@@ -56,6 +56,20 @@ test "a threshold that's missing or out of range is refused" with scenarios {
   })
 }
 
+test "a number out of range is refused however far out it is, but 0 is always 0" with scenarios {
+  exponent = each(-99_999, -400, -323, -101, 103, 400)
+  (digits, is_zero) = each(("-2.5", false), ("-0.01", false), ("-0.00", true))
+  number = "{digits}{each("e", "E")}{exponent}"
+  with_examples(() => {
+    exit_codes = [
+      run_command("- --limit 1.5", input: "{separate}B-2412,{number},3\n").exit_code,
+      run_command("- --limit 1.5", input: "{separate}B-2412,3,{number}\n").exit_code,
+      run_command("separate --limit {number}").exit_code,
+    ]
+    expect exit_codes == if is_zero { [0, 0, 0] } else { [1, 1, 2] }
+  })
+}
+
 test "bad data is refused with its reason" with scenarios {
   (rows, message) = each(
     ("A,0,3\nA,three,2", "line 3: the month must be a number from 0 to 1200"),
