@@ -9,10 +9,20 @@ import ./figure { Labels }
 import ./pooling { Alpha, Levels }
 import ./report
 import ./shelf_life { Extension, Factor }
-import ./study { Age, Study, is_usable }
+import ./study { Age, Study, parse_value }
 import ./trend { Confidence }
 
-type LimitValue = F64 where is_usable(it), "must be 0, or from 1e-100 to 1e100 in size"
+// The limit is read just as a measurement is.
+data LimitValue { number: F64 }
+
+LimitValue is Shown {
+  fn text(self) -> Text { "{@number}" }
+}
+
+LimitValue is FromText {
+  misfit = "must be a number that's 0, or from 1e-100 to 1e100 in size"
+  fn read(text: Str) -> LimitValue? { LimitValue { number: try parse_value(text) } }
+}
 
 // Plots aging tests as SVG, and finds the shelf life that they support.
 data Options {
@@ -30,11 +40,13 @@ data Options {
   out: cli.File?,                       // save the SVG here, and print a report in its place
 }
 
-Options is cli.Cli { file as "FILE", side as "--side", out as "-o --out" }
+Options is cli.Cli {
+  file as "FILE", limit as "--limit N", side as "--side", out as "-o --out"
+}
 
 fn Options.criteria(self) -> Criteria {
   Criteria {
-    limit: Limit { side: @side, value: @limit },
+    limit: Limit { side: @side, value: @limit.number },
     confidence: @confidence,
     levels: Levels { slope: @slope_alpha, intercept: @intercept_alpha },
     extension: Extension { months: @max_extension, factor: @max_factor },

@@ -63,11 +63,6 @@ pub fn Study.measurements(self) -> List<Measurement> {
   @lots.flat_map(lot => lot.measurements)
 }
 
-// Whether a number can be a measurement or a limit.
-pub fn is_usable(value: F64) -> Bool {
-  value == 0.0 or smallest_value <= value.abs() <= largest_value
-}
-
 pub table Column | expected: Str {
   lot            | "named, without control characters"
   month          | "a number from 0 to 1200"
@@ -187,9 +182,21 @@ fn as_seen(cell: Str) -> Text {
 }
 
 // A spreadsheet that works out months from dates gives more places than a Months has.
-fn parse_month(cell: Str) -> Age? { Age.of(try Months.from_float(try cell.to_float(), :floor)) }
+fn parse_month(cell: Str) -> Age? {
+  Age.of(try Months.from_float(try parse_number(cell), :floor))
+}
 
-fn parse_value(cell: Str) -> F64? {
-  value = try cell.to_float()
-  if is_usable(value) { value } else { none }
+// Reads a measurement or a limit.
+pub fn parse_value(text: Str) -> F64? {
+  value = try parse_number(text)
+  if value == 0.0 or smallest_value <= value.abs() <= largest_value { value } else { none }
+}
+
+// A number that's too small for a float becomes the smallest one, so that it can't pass for 0.
+fn parse_number(text: Str) -> F64? {
+  number = try text.to_float()
+  lowered = text.lower_ascii()
+  (digits, _) = lowered.cut('e')
+  if number != 0.0 or not digits.chars.any(c => c is '1'..='9') { return number }
+  if text.starts_with("-") { -5e-324 } else { 5e-324 }
 }
