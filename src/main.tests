@@ -148,10 +148,11 @@ test "the SVG is printed unless it's saved" with scenarios {
 
 test "the measurements are never overwritten" with scenarios {
   with_examples(() => {
-    expect run_command("pooled --limit 1.5 -o ./pooled") == CommandResult {
-      exit_code: 2,
-      stderr: "shelf-life: --out would overwrite the measurements\n",
-    }
+    expect run_command("{each("pooled", "-")} --limit 1.5 -o ./pooled", input: pooled)
+      == CommandResult {
+        exit_code: 2,
+        stderr: "shelf-life: --out would overwrite the measurements\n",
+      }
 
     expect read_file("pooled") == pooled
   })
