@@ -101,6 +101,9 @@ fn run(options: Options) {
   claim before io.save_or_print(_, _) { analyze returned _ }
   claim before report.render(_, _) { io.save_or_print returned _ }
 
+  // However the data arrives, nothing is saved until the file that --out names has been checked.
+  claim before io.save_or_print(_, _) { refuse_to_overwrite returned _ }
+
   input = read_input(options) catch e { fail Failure { problem: :bad_command, message: "{e}" } }
 
   text = input.utf8() else fail Failure { problem: :bad_data, message: "the data isn't UTF-8" }

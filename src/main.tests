@@ -158,6 +158,29 @@ test "the measurements are never overwritten" with scenarios {
   })
 }
 
+test "no study is overwritten, even if what's read is a filtered or converted copy" with scenarios {
+  source = each("pooled", "-")
+  original = each(
+    concat([separate]),
+    concat([pooled, "A,3,torn\n"]),
+    concat([pooled, [0xc4], ",0,3\n"]),
+    concat(["\u{feff};;\r\nValue;Month;Lot\r\n2,5;0;A\r\n"]),
+  )
+  with_examples(() => {
+    write_file("original", original)
+    expect run_command("{source} --limit 1.5 -o original", input: pooled).exit_code == 2
+    expect scenarios.read_file_bytes("original") == original
+  })
+}
+
+test "an earlier figure is replaced, even if its title is a study's header" with scenarios {
+  with_examples(() => {
+    expect run_command("pooled --limit 1.5 --title ,lot,month,value, -o plot.svg").exit_code == 0
+    expect run_command("separate --limit 1.5 -o plot.svg").exit_code == 0
+    expect read_file("plot.svg") == run_command("separate --limit 1.5").stdout
+  })
+}
+
 test "a figure that can't be saved gets no report" with scenarios {
   with_examples(() => {
     expect run_command("pooled --limit 1.5 -o no/plot.svg")
