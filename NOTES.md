@@ -43,5 +43,5 @@ SPEC.md names no standard. Where it's silent, the program follows the method of 
   A later crossing is named at the plot's right edge.
 - The months before a line's first measurement are projected too. A pooled line counts as measured
   from the earliest measurement of any lot to the latest.
-- `--out` replaces its file whole or not at all, and refuses to be the input, whether that's named
-  or redirected with `<`.
+- `--out` replaces its file whole or not at all, and refuses a file whose header has the columns
+  lot, month and value, even if that file isn't the input.

@@ -62,20 +62,15 @@ table Problem | exit_code: u8 {
 type Failure { problem: Problem, message: Text }
 
 fn read_input(options: Options) -> List<u8> {
-  if options.file.path() is some(path) {
-    refuse_to_overwrite(io.stat(path), options.out)
-    return io.reader(path).read_all()
-  }
-
-  // After `< file`, standard input is a file that --out could name too.
-  redirected = io.open_stdin() else return io.read_stdin()
-  refuse_to_overwrite(redirected.stat(), options.out)
-  redirected.read_all()
+  refuse_to_overwrite(options.out)
+  io.reader_or_stdin(options.file.path()).read_all()
 }
 
-fn refuse_to_overwrite(input: io.Stat?, out: cli.File?) {
-  (some(source), some(file)) = (input, out) else return
-  if io.stat(file.path()) is some(target) and source.is_same_file(target) {
+// This goes by what the file holds, since a pipe doesn't say where its data came from.
+fn refuse_to_overwrite(out: cli.File?) {
+  path = out?.path() else return
+  target = io.stat(path) else return
+  if target.kind == :file and target.size > 0 and study.has_header(io.read(path).utf8_lossy()) {
     fail error.other("--out would overwrite the measurements")
   }
 }
