@@ -22,6 +22,8 @@ pub fn Evidence.is_pooled(self) -> Bool { @decision.model() == :pooled }
 
 // Whether a lot stands out from the others by crossing the limit first.
 pub fn Evidence.is_worst(self, lot: Size) -> Bool {
+  claim if result { lot == @shelf_life.worst and not @is_pooled() }
+
   is_compared = @decision is :separate(_) | :parallel(_, _)
   is_compared and lot == @shelf_life.worst and @shelf_life.first_crossing() is not :not_found
 }
@@ -75,6 +77,11 @@ pub fn analyze(study: Study, criteria: Criteria) -> Evidence {
   claim if succeeds and result.shelf_life.first_crossing() is not :not_found {
     steps = result.shelf_life.first_crossing().safe_steps()
     not is_within(result.bands[result.shelf_life.worst], criteria.limit, steps)
+  }
+
+  // That's the lot whose name the sentences are given.
+  claim if succeeds {
+    result.worst_lot().name == study.lots[result.shelf_life.worst].name
   }
 
   // Each lot's crossing is that of its own band.

@@ -105,6 +105,18 @@ test "the legend names a worst lot only if the lots aren't pooled" {
   expect page.find("legend", "text")[..2].map(drawn => drawn.words) == ["A", label]
 }
 
+test "every part of the page names the same worst lot, wherever the file lists it" {
+  var lots: List<Text> = ["A,0,9 A,0,11 A,4,7 A,4,9", "B,0,10 B,0,12 B,4,8 B,4,10"]
+  lots.insert(each(0..=2), each("W,0,9 W,0,11 W,4,1 W,4,3", "W,0,4 W,0,6 W,4,2 W,4,4"))
+  page = page_of(analyze(study_of(lots.join(" ")), at_least(2.0)))
+  shown = page.elements.map(drawn => drawn.words).join(" ")
+  expect shown.contains("set by the worst lot, W.") and shown.contains("mean of lot W goes below")
+  expect shown.contains("W (worst lot)") and shown.count("(worst lot)") == 1
+
+  bold = page.elements.filter(drawn => drawn.tag.get("font-weight") == "bold")
+  expect bold.map(drawn => drawn.words).filter(words => words is "A" | "B" | "W") == ["W"]
+}
+
 test "no lot is called the worst if none crosses" {
   found = analyze(study_of("A,0,9 A,0,11 A,4,29 B,0,9 B,0,11 B,4,49"), at_least(-9.0))
   expect found.decision is :separate(_) and found.shelf_life.first_crossing() is :not_found
