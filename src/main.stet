@@ -96,6 +96,9 @@ fn run(options: Options) {
   claim before io.save_or_print(_, _) { analyze returned _ }
   claim before report.render(_, _) { io.save_or_print returned _ }
 
+  // A failed save is never passed off as a success.
+  claim if succeeds { io.save_or_print returned _ }
+
   // However the data arrives, nothing is saved until the file that --out names has been checked.
   claim before io.save_or_print(_, _) { refuse_to_overwrite returned _ }
 
