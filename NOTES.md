@@ -5,11 +5,15 @@ SPEC.md names no standard. Where it's silent, the program follows the method of 
 
 - **Where does "the data" end when lots were followed for different times?** The allowed extension
   counts from the last month of the lot that was followed for the *shortest* time, even when the
-  lots are pooled. That's the safer reading, but one young lot can shorten the result a great deal.
+  lots are pooled. That's the safer reading, but one young lot can shorten the result a great deal:
+  adding a 3-month lot to examples/pooled.csv takes it from 30 months to 6.
 - **Do lots that can't be pooled still share one estimate of scatter?** Here they do, as in Q1E. A
-  lot that's much noisier than the rest then gets a narrower band than it would have alone.
+  lot that's much noisier than the rest then gets a narrower band than it would have alone. In one
+  trial, a lot that supports 23 months alone was given 26 as the worst of three.
 - **Is the bound for the mean, or for single packages?** For the mean, since the spec says
   "confidence". Measurements outside the limit raise a caution, and don't cut the result short.
+- **Can a point ever separate thousands?** Here `1.100` is always 1.1. Spreadsheets that export with
+  semicolons may mean 1100. Refusing it there would also refuse honest values with three places.
 
 ## Rules that must always hold
 1. The shelf life never runs past the point where a confidence bound first crosses the limit.

@@ -43,8 +43,8 @@ It exits with 0 when it has a result, even if that's no shelf life, with 1 for d
 
 ## What's proved, and what's only tested
 
-The proofs take the statistical formulas as given. They show that each is applied to the right data,
-and that the right result is drawn from it.
+The proofs take the statistical formulas as given. They show which fits are compared and used, and
+that the right result is drawn from them.
 
 Proved, for every study that gets a result:
 - The shelf life is within the allowed extension beyond every lot's last measurement.
@@ -72,15 +72,19 @@ Proved, about refusals:
 - The analysis refuses a study only if one of its three fits does, and always if the separate fit
   does. A fit refuses exactly when a lot has only one month, no measurement is left to estimate the
   scatter from, or the computed scatter is no more than rounding noise.
-- Refused data never reaches the step that saves or prints the figure.
+- Refused data never reaches the step that saves or prints the figure, and a run fails if that step
+  does.
+- Nothing is saved until the check against overwriting a study has passed. That the check recognizes
+  a study is only tested.
 
 It isn't proved that a run finishes without a panic. Some indexes and conversions are checked as the
 program runs, and tests try it on extreme and damaged input.
 
 Only tested:
-- The arithmetic behind the lines, the scatter, the bounds and the p-values. It's compared with
-  printed tables, numerical integration and a separate matrix regression, and with the truth in 2,000
-  simulated studies.
+- The arithmetic behind the lines, the scatter, the bounds, the F statistics and the p-values,
+  including that a shared slope draws on every lot. It's compared with printed tables, numerical
+  integration and a separate matrix regression, and with the truth in 2,000 simulated studies.
+- How little scatter counts as rounding noise.
 - The drawing, including that projected stretches are dashed and paler. The tests measure the finished
   SVG against its own axes, and set each line, band and bound beside the matrix regression's. They
   also check that the worst bound passes through the crossing's ring.
