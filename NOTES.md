@@ -1,19 +1,7 @@
 # Notes
 
 ## Open questions
-SPEC.md names no standard. Where it's silent, the program follows the method of ICH Q1E.
-
-- **Where does "the data" end when lots were followed for different times?** The allowed extension
-  counts from the last month of the lot that was followed for the *shortest* time, even when the
-  lots are pooled. That's the safer reading, but one young lot can shorten the result a great deal:
-  adding a 3-month lot to examples/pooled.csv takes it from 30 months to 6.
-- **Do lots that can't be pooled still share one estimate of scatter?** Here they do, as in Q1E. A
-  lot that's much noisier than the rest then gets a narrower band than it would have alone. In one
-  trial, a lot that supports 23 months alone was given 26 as the worst of three.
-- **Is the bound for the mean, or for single packages?** For the mean, since the spec says
-  "confidence". Measurements outside the limit raise a caution, and don't cut the result short.
-- **Can a point ever separate thousands?** Here `1.100` is always 1.1. Spreadsheets that export with
-  semicolons may mean 1100. Refusing it there would also refuse honest values with three places.
+None. SPEC.md names no standard. Where it's silent, the program follows the method of ICH Q1E.
 
 ## Rules that must always hold
 1. The shelf life never runs past the point where a confidence bound first crosses the limit.
@@ -21,8 +9,13 @@ SPEC.md names no standard. Where it's silent, the program follows the method of 
 3. The shelf life never exceeds the allowed extension beyond any lot's data.
 4. Lots share a slope, or a whole line, only when the tests allow it at my thresholds.
 5. When lots can't be pooled, the worst lot sets the result.
-6. A projected stretch is never drawn like a measured one.
+6. A projected stretch is never drawn like a measured one. That goes for every line and bound.
 7. Data that can't support a result is refused with a reason. No measurement is silently left out.
+8. With `--coverage`, the shelf life never runs past any lot's tolerance bound crossing the limit,
+   and is never longer than the same command gives without it. Coverage never changes the pooling.
+9. With `--scatter-alpha`, lots share a scatter only when the test allows it. A lot that stands alone
+   has exactly the bound that it would have as the only lot in the file.
+10. The acceptance limit is 0, or from 1e-100 to 1e100 in size.
 
 ## Other rules
 - Columns may come in any order and case, and others are ignored. Commas, semicolons, tabs or bars
@@ -37,7 +30,13 @@ SPEC.md names no standard. Where it's silent, the program follows the method of 
   1e-100 to 1e100 in size. The extension is at most 1200 months, and its factor is from 1 to 1000.
 - Each lot needs two different months, and some lot needs a third measurement. Values that lie
   exactly on their lots' lines are refused, since a band of no width would claim certainty.
-- A single lot gets a result, with a caution.
+- With `--scatter-alpha` and several lots, each lot needs a third measurement and some scatter about
+  its own line. The first that lacks either is refused by name.
+- A single lot gets a result, with a caution. `--scatter-alpha` changes nothing for it.
+- The cap counts from the last month of the shortest record, even when the lots are pooled.
+- Measurements outside the limit raise a caution, and don't cut the result short.
+- The tolerance factor k is right to six significant digits, for confidences up to 0.9999.
+- With `--coverage`, ten lots with 10,000 rows take at most three seconds, even if no bound crosses.
 - A bound that equals the limit is within it. A p-value that equals its threshold forbids sharing.
 - A bound that's outside the limit at month 0 supports no shelf life, even if it comes back inside,
   and even if the first measurement was later.
@@ -47,5 +46,12 @@ SPEC.md names no standard. Where it's silent, the program follows the method of 
   A later crossing is named at the plot's right edge.
 - The months before a line's first measurement are projected too. A pooled line counts as measured
   from the earliest measurement of any lot to the latest.
+- In both plots, lots that share exactly the same month are set side by side in the file's order,
+  with their markers' centers within 10 pixels of it. At the left edge, they keep clear of the labels.
+- With `--coverage`, the figure keeps the bands for the mean, and adds each line's tolerance bound as
+  a double line. The crossing's ring is on that bound.
+- When lots stand alone, the table has a Scatter column, and the leftover errors show each lot's own
+  two standard deviations, in its color and over its months.
+- The figure gives the same explanations and table as the report.
 - `--out` replaces its file whole or not at all, and refuses a file whose header has the columns
   lot, month and value, even if that file isn't the input.
