@@ -9,11 +9,12 @@ import ./figure { Labels }
 import ./pooling { Alpha, Levels }
 import ./report
 import ./shelf_life { Extension, Factor }
-import ./study { Age, Study, parse_value }
+import ./study { Age, Study, is_in_range, parse_value }
 import ./trend { Confidence }
 
 // The limit is read just as a measurement is.
-data LimitValue { number: F64 }
+type LimitValue { number: F64 }
+  claim is_in_range(@number)
 
 LimitValue is Shown {
   fn text(self) -> Text { "{@number}" }
@@ -88,6 +89,8 @@ fn run(options: Options) {
   claim before analyze(analyzed, criteria) {
     Study.from_csv returned analyzed and identical(criteria, options.criteria())
   }
+
+  claim before analyze(_, criteria) { is_in_range(criteria.limit.value) }
 
   claim before figure.render(shown, _) { analyze returned shown }
   claim before report.render(shown, _) { analyze returned shown }

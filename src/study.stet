@@ -189,8 +189,16 @@ fn parse_month(cell: Str) -> Age? {
   Age.of(try Months.from_float(try parse_number(cell), :floor))
 }
 
+// This spells out the range, so that a slip in the constants can't change the claims too.
+pub spec fn is_in_range(value: F64) -> Bool { value == 0.0 or 1e-100 <= value.abs() <= 1e100 }
+
 // Reads a measurement or a limit.
 pub fn parse_value(text: Str) -> F64? {
+  claim if result is some(value) { is_in_range(value) }
+  claim if text.to_float() is some(number) and number != 0.0 and is_in_range(number) {
+    result == number
+  }
+
   value = try parse_number(text)
   if value == 0.0 or smallest_value <= value.abs() <= largest_value { value } else { none }
 }
