@@ -4,7 +4,13 @@ import ./readback { is_inside, page_of, tolerance }
 import ./evidence { Criteria, analyze }
 import ./panel { lot_color }
 import ./samples { Plan, at_least, study_of }
+import ./svg { Area }
 import ./textbook
+
+// At month 0, a marker may hang over the axis, but not as far as the labels.
+fn is_in_view(point: Point, area: Area) -> Bool {
+  is_inside(point, Area { ..area, left: area.left - 4.0 })
+}
 
 test "every measurement and residual is drawn where the axes say, in its lot's color" (plan: Plan) {
   found = analyze(plan.study(), at_least(8.5))
@@ -13,18 +19,36 @@ test "every measurement and residual is drawn where the axes say, in its lot's c
   plot = each("trend-plot", "residual-plot")
   ruler = page.ruler(plot)
   var markers = page.find(plot, "path")
-  area = page.area(plot)
-  expect markers.all(drawn => is_inside(drawn.points[0], area))
+  expect markers.all(drawn => is_in_view(drawn.points[0], page.area(plot)))
   for index, lot in found.study.lots {
     for taken in lot.measurements {
       drawn = markers.remove(0)
       base = if plot == "residual-plot" { expected.mean(index, F64(taken.month)) } else { 0.0 }
-      expect ruler.shows(drawn.points[0], F64(taken.month), taken.value - base)
+      is_shared =
+        found.study.lots.count(other => other.measurements.any(m => m.month == taken.month)) > 1
+      slack = if is_shared { 10.0 } else { tolerance }
+      expect (drawn.points[0].x - ruler.x(F64(taken.month))).abs() < slack
+      expect (drawn.points[0].y - ruler.y(taken.value - base)).abs() < tolerance
       expect drawn.get("fill") == lot_color(index)
     }
   }
 
   expect markers.is_empty()
+}
+
+test "lots that share a month stand side by side, within 10 pixels of it" {
+  count = each(2, 3, 4, 10, 40)
+  rows = List.filled_by(count, lot => "L{lot},0,9 L{lot},0,11 L{lot},4,7 L{lot},4,9")
+  page = page_of(analyze(study_of(rows.join(" ")), at_least(5.0)))
+  plot = each("trend-plot", "residual-plot")
+  (first_row, month) = each((0, 0.0), (2, 4.0))
+  xs = page.find(plot, "path").map(drawn => drawn.points[0].x)
+  columns = List.filled_by(count, lot => xs[4 * lot + first_row])
+  expect columns == List.filled_by(count, lot => xs[4 * lot + first_row + 1])
+  expect columns.all(x => (x - page.ruler(plot).x(month)).abs() < 10.0)
+  for lot in 1..count {
+    expect columns[lot] - columns[lot - 1] > min(9.0, 13.0 / F64(count - 1))
+  }
 }
 
 test "a line is solid where it was measured, and dashed everywhere else" (plan: Plan) {
@@ -161,7 +185,7 @@ test "an outlier, and a lot that outlasts the cap, stay in view" {
   page = page_of(analyze(study_of(rows), at_least(5.0)))
   plot = each("trend-plot", "residual-plot")
   area = page.area(plot)
-  expect page.find(plot, "path").count(drawn => is_inside(drawn.points[0], area)) == 29
+  expect page.find(plot, "path").count(drawn => is_in_view(drawn.points[0], area)) == 29
 }
 
 table OddMonth | text: Str {

@@ -1,7 +1,7 @@
 // A plotting area with two axes, and the marker that stands for each lot.
 import markup
 import ./axis { Axis }
-import ./study { Measurement, Study }
+import ./study { Age, Measurement, Study }
 import ./svg { Area, Font, Point, Stroke }
 
 pub data Panel { x: Axis, y: Axis }
@@ -60,15 +60,47 @@ pub fn Panel.frame(self, value_title: Str) -> Html {
 
 // A marker for each measurement, at the height that `value_of` gives for it and its lot.
 pub fn Panel.markers(self, study: Study, value_of: fn(Size, Measurement) -> F64) -> Html {
+  var lots_at = Map<Age, Set<Size>>()
+  for index, lot in study.lots {
+    for taken in lot.measurements { lots_at.get_or_insert(taken.month, Set()).add(index) }
+  }
+
+  var places = Map<(Age, Size), F64>()
+  for month, lots in lots_at {
+    xs = side_by_side(lots.size, @x.position(F64(month)), @x.start)
+    for rank, lot in lots.keys() { places[(month, lot)] = xs[rank] }
+  }
+
   var markers = List<Html>()
   for index, lot in study.lots {
     for taken in lot.measurements {
-      markers.push(marker(index, @point(F64(taken.month), value_of(index, taken))))
+      x = places.get((taken.month, index)) else panic("each lot has a place at each of its months")
+      markers.push(marker(index, Point { x, y: @y.position(value_of(index, taken)) }))
     }
   }
 
   svg.group("measurements", markers)
 }
+
+// In pixels. A marker is about as wide as the pitch, and the values' labels are beyond the
+// overhang.
+const marker_pitch = 9.5
+const max_shift = 9.5
+const max_overhang = 4.0
+
+// Places `count` lots around the `x` of the month that they share. Many have to close up.
+fn side_by_side(count: Int, x: F64, left_edge: F64) -> List<F64> {
+  if count == 1 { return [x] }
+  leftmost = max(x - max_shift, left_edge - max_overhang)
+  gaps = F64(count - 1)
+  width = min(marker_pitch * gaps, x + max_shift - leftmost)
+  start = max(x - width / 2.0, leftmost)
+  List.filled_by(count, rank => start + width * F64(rank) / gaps)
+}
+
+expect side_by_side(2, 300.0, 100.0) == [295.25, 304.75]
+expect side_by_side(3, 300.0, 100.0) == [290.5, 300.0, 309.5]
+expect side_by_side(3, 100.0, 100.0) == [96.0, 102.75, 109.5]
 
 pub const limit_color = "#c0262d"
 
