@@ -1,4 +1,4 @@
-// Fisher's F and Student's t distributions, by way of the incomplete beta function.
+// The distributions behind the tests and the bounds.
 
 // A count of degrees of freedom.
 pub type Freedom = Int where it >= 1
@@ -9,6 +9,21 @@ pub fn f_tail(f: F64, numerator: Freedom, denominator: Freedom) -> F64 {
 
   x = F64(denominator) / (F64(denominator) + F64(numerator) * f)
   incomplete_beta(x, F64(denominator) / 2.0, F64(numerator) / 2.0)
+}
+
+// The chance that a chi-square statistic is at least `x`. For whole degrees of freedom, that's a
+// finite sum (Abramowitz and Stegun, 26.4.4 and 26.4.5).
+pub fn chi_square_tail(x: F64, freedom: Freedom) -> F64 {
+  require x >= 0.0
+
+  half = x / 2.0
+  var total = if freedom % 2 == 0 { (-half).exp() } else { half.sqrt().erfc() }
+  for term in 1..=(freedom - 1) / 2 {
+    power = F64(freedom) / 2.0 - F64(term)
+    total += (power * half.ln() - half - (power + 1.0).ln_gamma()).exp()
+  }
+
+  total
 }
 
 // The value that t stays below with the given probability.

@@ -26,6 +26,24 @@ test "F tails match the printed tables" {
   expect (f_tail(f, numerator, denominator) - printed).abs() < 0.00001
 }
 
+test "chi-square tails match the printed tables" {
+  (x, freedom, printed) = each(
+    (3.8415, 1, 0.05),
+    (9.2103, 2, 0.01),
+    (7.8147, 3, 0.05),
+    (0.7107, 4, 0.95),
+    (27.877, 9, 0.001),
+    (124.342, 100, 0.05),
+    (9999.3333, 10_000, 0.5),
+  )
+  expect (chi_square_tail(x, freedom) - printed).abs() < 0.00001
+}
+
+test "chi-square is F with an endless denominator" (hundredths: u16, freedom: SmallFreedom) {
+  x = F64(hundredths) / 100.0
+  expect chi_square_tail(x, freedom).is_near(f_tail(x / F64(freedom), freedom, 100_000_000), 1e-5)
+}
+
 expect f_tail(0.0, 2, 10) == 1.0
 expect f_tail(F64.infinity(), 2, 10) == 0.0
 

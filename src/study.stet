@@ -45,6 +45,13 @@ pub fn Lot.span(self) -> Span {
   span_of(@measurements)
 }
 
+// The study that a file with only this lot would give.
+pub fn Lot.alone(self) -> Study {
+  claim result.lots.size == 1 and identical(result.lots[0], self)
+
+  Study { lots: [self] }
+}
+
 pub fn Study.measurements(self) -> List<Measurement> {
   // None is left out, and none is added.
   claim result.size == @lots.sum(lot => lot.measurements.size)

@@ -70,3 +70,13 @@ pub fn Regression.standard_error(self, lot: Int, month: F64) -> F64 {
   x = design_row(@model, @lot_count, lot, month)
   (dot(x, @inverse.map(row => dot(row, x))) * @squared_error / F64(@freedom)).sqrt()
 }
+
+// Bartlett's statistic, as the NIST handbook has it, with two fewer degrees of freedom than points.
+pub fn bartlett(study: Study) -> F64 {
+  fits = study.lots.map(lot => regress(Study { lots: [lot] }, :separate))
+  total = fits.sum(fit => F64(fit.freedom))
+  pooled = fits.sum(fit => fit.squared_error) / total
+  logs = fits.sum(fit => F64(fit.freedom) * (fit.squared_error / F64(fit.freedom)).ln())
+  (total * pooled.ln() - logs)
+    / (1.0 + (fits.sum(fit => 1.0 / F64(fit.freedom)) - 1.0 / total) / F64(3 * (fits.size - 1)))
+}
