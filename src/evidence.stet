@@ -1,9 +1,10 @@
 // The whole analysis of a study. The report and the figure only present what it finds.
 import ./crossing { Limit, is_within, steps_per_month }
 import ./pooling { Decision, Levels }
+import ./scatter { ScatterTest }
 import ./shelf_life { Extension, ShelfLife, breaks_ties, estimate }
 import ./study { Lot, Study }
-import ./trend { Band, Confidence, Fit }
+import ./trend { Band, Confidence }
 
 // What the user decides before the analysis.
 pub data Criteria { limit: Limit, confidence: Confidence, levels: Levels, extension: Extension }
@@ -11,8 +12,8 @@ pub data Criteria { limit: Limit, confidence: Confidence, levels: Levels, extens
 pub data Evidence {
   study: Study,
   criteria: Criteria,
+  scatter_test: ScatterTest?,
   decision: Decision,
-  fit: Fit,
   bands: List<Band>,  // One for each lot.
   youngest: Size,     // The lot whose data ends first. The extension counts from there.
   shelf_life: ShelfLife,
@@ -24,7 +25,7 @@ pub fn Evidence.is_pooled(self) -> Bool { @decision.model() == :pooled }
 pub fn Evidence.is_worst(self, lot: Size) -> Bool {
   claim if result { lot == @shelf_life.worst and not @is_pooled() }
 
-  is_compared = @decision is :separate(_) | :parallel(_, _)
+  is_compared = @decision is :alone | :separate(_) | :parallel(_, _)
   is_compared and lot == @shelf_life.worst and @shelf_life.first_crossing() is not :not_found
 }
 
@@ -34,8 +35,10 @@ pub fn Evidence.youngest_lot(self) -> read Lot { @study.lots[@youngest] }
 
 pub fn analyze(study: Study, criteria: Criteria) -> Evidence {
   // Only a fit refuses a study, and pooling never rescues lots that couldn't be fitted apart.
-  claim if trend.can_fit(study) { succeeds }
+  spec tests_scatter = criteria.levels.scatter is not none and study.lots.size > 1
+  claim if trend.can_fit(study) and (not tests_scatter or scatter.can_fit_each(study)) { succeeds }
   claim if succeeds { trend.fit(study, :separate) returns _ }
+  claim if succeeds and tests_scatter { scatter.can_fit_each(study) }
 
   claim if succeeds {
     identical(result.study, study) and identical(result.criteria, criteria)
@@ -47,12 +50,25 @@ pub fn analyze(study: Study, criteria: Criteria) -> Evidence {
   }
 
   claim if succeeds { (result.decision is :single_lot) == (study.lots.size == 1) }
-  claim if succeeds {
-    identical(result.fit, trend.fit(study, result.decision.model()))
+  claim if succeeds and result.decision is not :alone {
+    identical(result.bands, trend.fit(study, result.decision.model()).bands(criteria.confidence))
   }
 
-  claim if succeeds {
-    identical(result.bands, result.fit.bands(criteria.confidence))
+  // On request, several lots share a scatter exactly when this study's test allows it.
+  claim if succeeds and not tests_scatter {
+    result.scatter_test is none and result.decision is not :alone
+  }
+
+  claim if succeeds and criteria.levels.scatter is some(level) and study.lots.size > 1 {
+    result.scatter_test is some(test)
+      and identical(test, scatter.bartlett(study, level))
+      and (result.decision is not :alone) == (test.p > level)
+  }
+
+  claim if succeeds and result.decision is :alone {
+    every i, lot in study.lots {
+      identical(result.bands[i], trend.fit(lot.alone(), :separate).bands(criteria.confidence)[0])
+    }
   }
 
   claim if succeeds { result.bands.size == study.lots.size }
@@ -105,13 +121,23 @@ pub fn analyze(study: Study, criteria: Criteria) -> Evidence {
 
   claim if succeeds { result.shelf_life.names_its_reason() }
 
-  decision = pooling.decide(study, criteria.levels)
-  fit = trend.fit(study, decision.model())
-  bands = fit.bands(criteria.confidence)
+  scatter_test: ScatterTest? = if criteria.levels.scatter is some(level) and study.lots.size > 1 {
+    scatter.bartlett(study, level)
+  } else {
+    none
+  }
+
+  decision = pooling.decide(study, criteria.levels, scatter_test)
+  bands = if decision is :alone {
+    study.lots.map(lot => scatter.own_fit(lot).bands(criteria.confidence)[0])
+  } else {
+    trend.fit(study, decision.model()).bands(criteria.confidence)
+  }
+
   youngest = study.lots.find_min_by(lot => lot.span().last) else panic("a study has a lot")
   data_end = study.lots[youngest].span().last
   life = estimate(bands, criteria.limit, data_end, criteria.extension)
-  Evidence { study, criteria, decision, fit, bands, youngest, shelf_life: life }
+  Evidence { study, criteria, scatter_test, decision, bands, youngest, shelf_life: life }
 }
 
 // A shelf life of 0 promises nothing, so it needs no bound to be within the limit.

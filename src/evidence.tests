@@ -1,6 +1,6 @@
 import random
 import ./distributions
-import ./samples { Level, Plan, at_least, study_of }
+import ./samples { Level, Plan, at_least, study_of, testing_scatter }
 import ./study { Measurement }
 import ./textbook { Regression, regress }
 
@@ -76,4 +76,25 @@ test "at 95% confidence, one study in twenty overstates the true life" {
   }
 
   expect 70 <= overstated <= 130  // That's 100, give or take three standard deviations.
+}
+
+test "lots stand alone exactly when their scatters differ, and otherwise go on as usual" (
+  plan: Plan,
+) {
+  study = plan.study()
+  found = analyze(study, testing_scatter(at_least(8.5)))
+  scatters_differ = study.lots.size > 1
+    and distributions.chi_square_tail(max(textbook.bartlett(study), 0.0), study.lots.size - 1)
+      <= 0.5
+  expect (found.decision is :alone) == scatters_differ
+  if scatters_differ {
+    own = study.lots.map(lot => analyze(Study { lots: [lot] }, at_least(8.5)))
+    expect found.bands == own.map(only => only.bands[0])
+    expect found.shelf_life.crossings == own.map(only => only.shelf_life.first_crossing())
+    expect found.shelf_life.months == own.map(only => only.shelf_life.months).min()
+  } else {
+    usual = analyze(study, at_least(8.5))
+    expect found.decision == usual.decision and found.bands == usual.bands
+    expect found.shelf_life == usual.shelf_life
+  }
 }

@@ -92,7 +92,7 @@ fn lot_table(evidence: Evidence) -> Block {
 
 // The first cell is a name, which may wrap. The rest are aligned at their right.
 fn table_row(cells: [Text], font: Font) -> Block {
-  column_width = 140.0
+  column_width = if cells.size > 6 { 125.0 } else { 140.0 }  // That leaves room for the name.
   name_start = left + 22.0
   name_end = right - F64(cells.size - 1) * column_width
   var row = svg.paragraph(name_start, name_end - name_start, cells[0], font)

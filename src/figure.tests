@@ -3,7 +3,7 @@ import ./crossing { Limit, Side }
 import ./readback { is_inside, page_of, tolerance }
 import ./evidence { Criteria, analyze }
 import ./panel { lot_color }
-import ./samples { Plan, at_least, study_of }
+import ./samples { Plan, at_least, study_of, testing_scatter }
 import ./svg { Area }
 import ./textbook
 
@@ -112,7 +112,7 @@ test "a distant crossing is named, and doesn't squeeze the data" {
 }
 
 test "the figure says all that the report does" (plan: Plan) {
-  found = analyze(plan.study(), at_least(8.5))
+  found = analyze(plan.study(), each(at_least(8.5), testing_scatter(at_least(8.5))))
   shown = page_of(found).elements.map(drawn => drawn.words).join(" ").words().list().join(" ")
   for line in report.render(found, none).lines() {
     expect shown.contains(line.words().list().join(" "))

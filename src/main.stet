@@ -31,6 +31,7 @@ data Options {
   limit: LimitValue,                    // the acceptance limit
   side: Side = :lower,                  // whether that's a lower or an upper limit
   confidence: Confidence = 0.95,        // of the one-sided bound for the mean
+  scatter_alpha: Alpha?,                // if given, lots share a scatter only if p is above this
   slope_alpha: Alpha = 0.25,            // lots share a slope if p is above this
   intercept_alpha: Alpha = 0.25,        // and then a whole line if p is above this
   max_extension: Age = 12,              // the most months allowed beyond the data
@@ -49,7 +50,7 @@ fn Options.criteria(self) -> Criteria {
   Criteria {
     limit: Limit { side: @side, value: @limit.number },
     confidence: @confidence,
-    levels: Levels { slope: @slope_alpha, intercept: @intercept_alpha },
+    levels: Levels { scatter: @scatter_alpha, slope: @slope_alpha, intercept: @intercept_alpha },
     extension: Extension { months: @max_extension, factor: @max_factor },
   }
 }

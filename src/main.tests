@@ -24,6 +24,48 @@ test "the whole report, from a file or from standard input" with scenarios {
   })
 }
 
+// Each case is a study, and the report that the owner asked for.
+const cases = embed "../test/cases/"
+
+fn case_file(name: Str) -> Text {
+  (_, contents) = cases.first_where(file => file.0 == name) else panic("no such case")
+  contents.utf8_lossy()
+}
+
+test "the owner's cases, word for word" with scenarios {
+  (name, options) = ("noisy_lot", "--limit 1.5 --scatter-alpha 0.05")
+  with_examples(() => {
+    expect run_command("- {options} -o plot.svg", input: case_file("{name}.csv"))
+      == CommandResult { stdout: case_file("{name}.txt") }
+  })
+}
+
+test "a lot whose scatter can't be tested is refused by name" with scenarios {
+  (lot_b, reason) = each(
+    ("B-2412,0,3.0\nB-2412,18,2.5", "has only two measurements"),
+    ("B-2412,0,3.0\nB-2412,9,2.75\nB-2412,18,2.5", "lies exactly on a straight line"),
+  )
+  input = "lot,month,value\nA-2401,0,3.1\nA-2401,6,2.9\nA-2401,12,2.85\nA-2401,18,2.6\n{lot_b}\n"
+  with_examples(() => {
+    expect run_command("- --limit 1.5 --scatter-alpha 0.05 -o plot.svg", input: input)
+      == CommandResult {
+        exit_code: 1,
+        stderr: "shelf-life: lot B-2412 {reason}, so it has no scatter to test\n",
+      }
+
+    expect run_command("- --limit 1.5 -o plot.svg", input: input).exit_code == 0
+  })
+}
+
+test "with a single lot, --scatter-alpha changes nothing, not even a refusal" with scenarios {
+  input = "lot,month,value\nA,0,3\nA,6,2\n{each("", "A,3,2.5", "A,3,2.6")}"
+  command = "- --limit 1 {each("", "-o plot.svg")}"
+  with_examples(() => {
+    expect run_command("{command} --scatter-alpha 0.05", input: input)
+      == run_command(command, input: input)
+  })
+}
+
 test "each threshold reaches the analysis" with scenarios {
   (arguments, expected) = each(
     ("pooled --limit 1.5", "Shelf life: 30 months"),
@@ -48,6 +90,8 @@ test "a threshold that's missing or out of range is refused" with scenarios {
     "--limit 1 --confidence 0.05",
     "--limit 1 --slope-alpha 0",
     "--limit 1 --intercept-alpha 1",
+    "--limit 1 --scatter-alpha 0",
+    "--limit 1 --scatter-alpha 1",
     "--limit 1 --max-extension -1",
     "--limit 1 --max-factor 0.5",
   )

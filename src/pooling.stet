@@ -1,12 +1,14 @@
 // Decides what the lots may share, by analysis of covariance: first a slope, and then a whole line.
+// Both tests need one scatter, so lots that can't share that share nothing.
 import ./distributions { Freedom }
+import ./scatter { ScatterTest }
 import ./study { Study }
 import ./trend { Fit, Model }
 
 pub type Alpha = F64 where 0.0 < it < 1.0, "must be above 0 and below 1"
 
-// The significance level of each test.
-pub data Levels { slope: Alpha, intercept: Alpha }
+// The significance level of each test. The scatter is only tested on request.
+pub data Levels { scatter: Alpha? = none, slope: Alpha, intercept: Alpha }
 
 // An F test of whether the lots differ. A small p says that they do.
 pub data Comparison { f: F64, numerator: Freedom, denominator: Freedom, p: F64 }
@@ -18,9 +20,10 @@ spec fn Comparison.is_between(self, study: Study, simpler: Model, fuller: Model)
     and identical(self, compare(simpler_fit, fuller_fit))
 }
 
-// A decision holds the tests that led to it.
+// A decision holds the F tests that led to it.
 pub type Decision =
   | single_lot
+  | alone  // Each lot has its own scatter, as well as its own line.
   | separate(slopes: Comparison)
   | parallel(slopes: Comparison, intercepts: Comparison)
   | pooled(slopes: Comparison, intercepts: Comparison)
@@ -30,7 +33,7 @@ pub fn Decision.model(self) -> Model {
   claim (result == :parallel) == (self is :parallel(_, _))
 
   match self {
-    :single_lot | :separate(_) => :separate
+    :single_lot | :alone | :separate(_) => :separate
     :parallel(_, _) => :parallel
     :pooled(_, _) => :pooled
   }
@@ -39,7 +42,7 @@ pub fn Decision.model(self) -> Model {
 // The lots share all that their p-values allow, and no more.
 pub spec fn Decision.follows(self, levels: Levels) -> Bool {
   match self {
-    :single_lot => true
+    :single_lot | :alone => true
     :separate(slopes) => not slopes.p > levels.slope
     :parallel(slopes, intercepts) => slopes.p > levels.slope and not intercepts.p > levels.intercept
     :pooled(slopes, intercepts) => slopes.p > levels.slope and intercepts.p > levels.intercept
@@ -51,6 +54,7 @@ pub spec fn Decision.follows(self, levels: Levels) -> Bool {
 pub spec fn Decision.is_about(self, study: Study) -> Bool {
   match self {
     :single_lot => study.lots.size == 1
+    :alone => study.lots.size > 1
     :separate(slopes) => slopes.is_between(study, :parallel, :separate)
     :parallel(slopes, intercepts) | :pooled(slopes, intercepts) => slopes.is_between(
       study, :parallel, :separate,
@@ -58,13 +62,17 @@ pub spec fn Decision.is_about(self, study: Study) -> Bool {
   }
 }
 
-pub fn decide(study: Study, levels: Levels) -> Decision {
+pub fn decide(study: Study, levels: Levels, scatter_test: ScatterTest? = none) -> Decision {
   claim if succeeds { result.is_about(study) and result.follows(levels) }
   claim if succeeds { (result is :single_lot) == (study.lots.size == 1) }
+  claim if succeeds {
+    (result is :alone) == (study.lots.size > 1 and not scatter.can_share(scatter_test))
+  }
 
   claim if trend.can_fit(study) { succeeds }
 
   if study.lots.size == 1 { return :single_lot }
+  if not scatter.can_share(scatter_test) { return :alone }
   separate = trend.fit(study, :separate)
   parallel = trend.fit(study, :parallel)
   slopes = compare(parallel, separate)

@@ -43,6 +43,7 @@ test "both F tests match the textbook's" (plan: Plan) {
   parallel = textbook.regress(study, :parallel)
   match decide(study, usual) {
     :single_lot => expect study.lots.size == 1
+    :alone => panic("the scatter wasn't tested")
     :separate(slopes) => expect_matches(slopes, parallel, separate)
     :parallel(slopes, intercepts) | :pooled(slopes, intercepts) => {
       expect_matches(slopes, parallel, separate)

@@ -17,15 +17,17 @@ pub fn render(evidence: Evidence, unit: Str?) -> Text {
     }
   }
 
-  lots = unicode.format_table(lot_table(evidence), [:left, :right, :right, :right, :right, :right])
+  rows = lot_table(evidence)
+  lots =
+    unicode.format_table(rows, [unicode.Align.left] + rows[0][1..].map(_ => unicode.Align.right))
   "{text}\n{lots}\n{paragraph(wording.scatter_note(evidence, unit))}"
 }
 
 // A row of headings, and then a row for each lot.
 pub fn lot_table(evidence: Evidence) -> List<List<Text>> {
-  var rows: List<List<Text>> = [
-    ["Lot", "Points", "Months", "Intercept", "Slope/month", "First crossing"],
-  ]
+  var headings: List<Text> = ["Lot", "Points", "Months", "Intercept", "Slope/month"]
+  if evidence.decision is :alone { headings.push("Scatter") }
+  var rows: List<List<Text>> = [headings + ["First crossing"]]
   for index, lot in evidence.study.lots {
     line = evidence.bands[index].line
     span = lot.span()
@@ -35,14 +37,15 @@ pub fn lot_table(evidence: Evidence) -> List<List<Text>> {
       :not_found => "none"
     }
 
-    rows.push([
+    var cells: List<Text> = [
       lot.name,
       "{lot.measurements.size}",
       "{F64(span.first)} to {F64(span.last)}",
       significant(line.at(0.0), 5),
       significant(line.slope, 4),
-      crossing,
-    ])
+    ]
+    if evidence.decision is :alone { cells.push(significant(evidence.bands[index].scatter, 4)) }
+    rows.push(cells + [crossing])
   }
 
   rows

@@ -12,8 +12,8 @@ const caption: Text = "Measured minus fitted, with two standard deviations shade
   + "A curve or a funnel here means that the model fits poorly."
 
 pub fn draw(evidence: Evidence, months: Axis, unit: Str?) -> Block {
-  lines = evidence.fit.lines
-  usual = 2.0 * evidence.fit.scatter()
+  lines = evidence.bands.map(band => band.line)
+  usual = 2.0 * evidence.bands[0].scatter
   var reach = usual
   for index, lot in evidence.study.lots {
     for taken in lot.measurements { reach = max(reach, lines[index].residual(taken).abs()) }

@@ -2,7 +2,7 @@
 import random
 import ./crossing { Limit }
 import ./evidence { Criteria }
-import ./pooling { Levels }
+import ./pooling { Alpha, Levels }
 import ./shelf_life { Extension }
 import ./study { Span, Study }
 import ./trend { Band, Line }
@@ -36,11 +36,16 @@ pub fn Plan.study(self) -> Study {
   study_of(rows)
 }
 
+// At the default level, about half of all generated studies have their lots stand alone.
+pub fn testing_scatter(criteria: Criteria, level: Alpha = 0.5) -> Criteria {
+  Criteria { ..criteria, levels: Levels { ..criteria.levels, scatter: level } }
+}
+
 // A band whose edges are `flare` × √(9 + month²) from its line.
 pub fn band_of(start: F64, slope: F64, flare: F64 = 0.0) -> Band {
   span = Span { first: 0, last: 12 }
   line = Line { span, count: 1, mean_month: 0.0, mean_value: start, slope, month_spread: 9.0 }
-  Band { line, t_times_scatter: 3.0 * flare }
+  Band { line, scatter: flare, freedom: 2, t_times_scatter: 3.0 * flare }
 }
 
 // The usual thresholds, with a lower limit.

@@ -9,6 +9,13 @@ pub data ScatterTest { chi_square: F64, freedom: Freedom, p: F64, level: Alpha }
 
 pub fn ScatterTest.allows_sharing(self) -> Bool { @p > @level }
 
+// Lots share a scatter unless it was tested and they failed.
+pub fn can_share(test: ScatterTest?) -> Bool {
+  claim result == if test is some(made) { made.p > made.level } else { true }
+
+  test?.allows_sharing() else true
+}
+
 pub type NoOwnScatter = two_measurements(lot: Text) | exact_line(lot: Text)
 
 pub NoOwnScatter is Shown {

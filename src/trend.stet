@@ -182,18 +182,22 @@ fn with_shared_slope(lines: [Line]) -> List<Line> {
 pub type Confidence = F64 where 0.5 < it < 1.0, "must be above 0.5 and below 1"
 
 // Each edge of a band is a one-sided confidence bound for the mean.
-pub data Band { line: Line, t_times_scatter: F64 }
+pub data Band { line: Line, scatter: F64, freedom: Freedom, t_times_scatter: F64 }
 
 pub fn Fit.bands(self, confidence: Confidence) -> List<Band> {
   // Each band is around its own lot's line, and is as wide as this confidence and this fit make it.
   claim result.size == @lines.size
   claim every i, band in result { identical(band.line, @lines[i]) }
   claim every band in result {
+    identical(band.scatter, @scatter()) and band.freedom == @freedom
+  }
+
+  claim every band in result {
     identical(band.t_times_scatter, distributions.t_quantile(confidence, @freedom) * @scatter())
   }
 
   t_times_scatter = distributions.t_quantile(confidence, @freedom) * @scatter()
-  @lines.map(line => Band { line, t_times_scatter })
+  @lines.map(line => Band { line, scatter: @scatter(), freedom: @freedom, t_times_scatter })
 }
 
 pub fn Band.lower(self, month: F64) -> F64 { @line.at(month) - @half_width(month) }

@@ -3,6 +3,7 @@ import ./crossing { Step, month_at }
 import ./evidence { Evidence }
 import ./numerals { significant }
 import ./pooling { Comparison }
+import ./scatter { ScatterTest }
 
 // One step of an explanation.
 pub data Finding { summary: Text, detail: Text }
@@ -37,7 +38,7 @@ pub fn reason(evidence: Evidence) -> Text {
   match evidence.decision {
     :single_lot => "Set by the confidence bound of lot {name}."
     :pooled(_, _) => "Set by the confidence bound of the pooled lots."
-    :separate(_) | :parallel(_, _) =>
+    :alone | :separate(_) | :parallel(_, _) =>
       "The lots cannot be pooled, so it is set by the worst lot, {name}."
   }
 }
@@ -62,8 +63,18 @@ pub fn sections(evidence: Evidence, unit: Str?) -> List<Section> {
 
 fn pooling_findings(evidence: Evidence) -> List<Finding> {
   levels = evidence.criteria.levels
-  match evidence.decision {
+  var findings: List<Finding> = match evidence.decision {
     :single_lot => [Finding { summary: "Nothing to pool", detail: "There is only one lot." }]
+    :alone => [
+      Finding {
+        summary: "Can the lots share a slope or a whole line? Not tested",
+        detail: "Both tests need one scatter for all the lots.",
+      },
+      Finding {
+        summary: "Not pooled: each lot alone",
+        detail: "Each lot keeps its own line and scatter, and the worst lot counts.",
+      },
+    ]
     :separate(slopes) => [
       test_finding("a slope", slopes, levels.slope),
       Finding {
@@ -92,12 +103,24 @@ fn pooling_findings(evidence: Evidence) -> List<Finding> {
       },
     ]
   }
+
+  if evidence.scatter_test is some(test) { findings.insert(0, scatter_finding(test)) }
+  findings
+}
+
+fn scatter_finding(test: ScatterTest) -> Finding {
+  statistic = "Bartlett's chi-square({test.freedom}) = {test.chi_square.to_fixed(2)}"
+  sharing_finding("a scatter", statistic, test.p, test.level)
 }
 
 fn test_finding(shared: Str, test: Comparison, level: F64) -> Finding {
-  (answer, relation) = if test.p > level { ("Yes", "above") } else { ("No", "not above") }
   statistic = "F({test.numerator}, {test.denominator}) = {test.f.to_fixed(2)}"
-  p = numerals.p_value(test.p, level)
+  sharing_finding(shared, statistic, test.p, level)
+}
+
+fn sharing_finding(shared: Str, statistic: Str, p_value: F64, level: F64) -> Finding {
+  (answer, relation) = if p_value > level { ("Yes", "above") } else { ("No", "not above") }
+  p = numerals.p_value(p_value, level)
   Finding {
     summary: "Can the lots share {shared}? {answer}",
     detail: "{statistic} and {p}, which is {relation} the threshold of {level}.",
@@ -164,7 +187,13 @@ pub fn cautions(evidence: Evidence) -> List<Text> {
 }
 
 pub fn scatter_note(evidence: Evidence, unit: Str?) -> Text {
-  scatter = with_unit(significant(evidence.fit.scatter(), 4), unit)
+  if evidence.decision is :alone {
+    return "Least-squares lines. Each lot's bands use its own residual standard deviation, with "
+      + "two fewer degrees of freedom than it has points."
+  }
+
+  band = evidence.bands[0]
+  scatter = with_unit(significant(band.scatter, 4), unit)
   "Least-squares lines. The bands use one residual standard deviation from all the data: "
-    + "{scatter}, with {evidence.fit.freedom.with_noun("degree", "degrees")} of freedom."
+    + "{scatter}, with {band.freedom.with_noun("degree", "degrees")} of freedom."
 }
