@@ -179,6 +179,24 @@ test "the leftover errors have two standard deviations shaded, over the measured
   expect ruler.shows(corners[0], 1.0, reach) and ruler.shows(corners[2], 4.0, -reach)
 }
 
+test "a lot that stands alone has its own two standard deviations shaded, over its own months" {
+  // Lot A's variance is 2, and lot B's is 200.
+  study = study_of("A,1,9 A,1,11 A,4,7 A,4,9 B,0,0 B,0,20 B,6,0 B,6,20")
+  page = page_of(analyze(study, testing_scatter(at_least(1.0))))
+  ruler = page.ruler("residual-plot")
+  shades = page.find("residual-plot", "polygon")
+  expect shades.map(shade => copy shade.get("fill")) == [lot_color(0), lot_color(1)]
+
+  (lot, first, last, variance) = each((0, 1.0, 4.0, 2.0), (1, 0.0, 6.0, 200.0))
+  corners = shades[lot].points
+  reach = 2.0 * variance.sqrt()
+  expect ruler.shows(corners[0], first, reach) and ruler.shows(corners[2], last, -reach)
+  expect corners.all(corner => is_inside(corner, page.area("residual-plot")))
+
+  edges = page.find("own-scatter", "polyline").filter(edge => edge.get("stroke") == lot_color(lot))
+  expect edges.flat_map(edge => edge.points) == [corners[0], corners[1], corners[3], corners[2]]
+}
+
 test "an outlier, and a lot that outlasts the cap, stay in view" {
   outlier = each(1, 19)
   rows = "A,0,10 A,36,10 ".repeat(12) + "A,18,{outlier} B,0,6 B,0,6 B,3,5 B,3,5"
