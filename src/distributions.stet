@@ -30,13 +30,70 @@ pub fn chi_square_tail(x: F64, freedom: Freedom) -> F64 {
 pub fn t_quantile(probability: F64, freedom: Freedom) -> F64 {
   require 0.5 < probability < 1.0
 
-  tail = 1.0 - probability
+  bisect(t => t_tail(t, freedom) > 1.0 - probability)
+}
+
+// The value that a standard normal variable stays below with the given probability.
+pub fn normal_quantile(probability: F64) -> F64 {
+  require 0.5 < probability < 1.0
+
+  bisect(z => normal_excess(z, probability) < 0.0)
+}
+
+// The same for (Z + noncentrality) / S, where Z is standard normal, and S is the ratio of an
+// estimated scatter to the true one. The chance that it's below t is the mean, over S, of the
+// chance that Z is below t S - noncentrality.
+pub fn noncentral_t_quantile(probability: F64, freedom: Freedom, noncentrality: F64) -> F64 {
+  require 0.5 < probability < 1.0, noncentrality >= 0.0
+
+  nodes = scatter_nodes(freedom, noncentrality, negligible: (1.0 - probability) * 1e-12)
+  bisect(t => {
+    nodes.sum(node => node.weight * normal_excess(t * node.ratio - noncentrality, probability))
+      < 0.0
+  })
+}
+
+// A value of S, and a weight that's in proportion to its chance.
+data Node { ratio: F64, weight: F64 }
+
+// The nodes are evenly spaced in ln S, where the density is smooth and dies away on both sides. The
+// trapezoid rule is then good to about 12 digits, if a step is half the width of the sharpest
+// feature: the density's peak, the normal's rise, or the cliff that both have when they're broad.
+fn scatter_nodes(freedom: Freedom, noncentrality: F64, negligible: F64) -> List<Node> {
+  step = 0.5 / (2.0 * F64(freedom) + noncentrality * noncentrality + 16.0).sqrt()
+  var nodes: List<Node> = [Node { ratio: 1.0, weight: 1.0 }]
+  for stride in [-step, step] {
+    var log_ratio = stride
+    loop {
+      weight = (F64(freedom) * (log_ratio - (2.0 * log_ratio).expm1() / 2.0)).exp()
+      if weight < negligible { break }
+      nodes.push(Node { ratio: log_ratio.exp(), weight })
+      log_ratio += stride
+    }
+  }
+
+  nodes
+}
+
+// The chance that a standard normal variable is below `z`, less `probability`. Both are measured
+// from the middle or from the tail, whichever is nearer, so that no digits are lost.
+fn normal_excess(z: F64, probability: F64) -> F64 {
+  scaled = z / 2.0.sqrt()
+  if probability < 0.75 {
+    scaled.erf() / 2.0 - (probability - 0.5)
+  } else {
+    (1.0 - probability) - scaled.erfc() / 2.0
+  }
+}
+
+// The least positive number that isn't too low.
+fn bisect(is_too_low: fn(F64) -> Bool) -> F64 {
   var low = 0.0, high = 1.0
-  while t_tail(high, freedom) > tail { high *= 2.0 }
+  while is_too_low(high) { high *= 2.0 }
   loop {
     middle = (low + high) / 2.0
     if middle == low or middle == high { return high }
-    if t_tail(middle, freedom) > tail { low = middle } else { high = middle }
+    if is_too_low(middle) { low = middle } else { high = middle }
   }
 }
 

@@ -15,6 +15,44 @@ test "t quantiles match the printed tables" {
   expect (t_quantile(probability, freedom) - printed).abs() < 0.00005
 }
 
+test "normal quantiles match the printed tables" {
+  (probability, printed) =
+    each((0.6, 0.253347103), (0.95, 1.644853627), (0.99, 2.326347874), (0.9999, 3.719016485))
+  expect normal_quantile(probability).is_near(printed, 1e-9)
+}
+
+test "noncentral t quantiles give the printed one-sided tolerance factors" {
+  (count, confidence, coverage, printed) = each(
+    (2, 0.95, 0.9, 20.581),
+    (2, 0.95, 0.99, 37.094),
+    (5, 0.95, 0.95, 4.203),
+    (10, 0.95, 0.99, 3.981),
+    (10, 0.99, 0.99, 5.074),
+    (20, 0.9, 0.9, 1.765),
+    (100, 0.95, 0.95, 1.927),
+  )
+  root = F64(count).sqrt()
+  t = noncentral_t_quantile(confidence, count - 1, normal_quantile(coverage) * root)
+  expect (t / root).is_near(printed, 0.0005)
+}
+
+test "with no noncentrality, it's Student's t" (freedom: SmallFreedom) {
+  probability = each(0.51, 0.74, 0.95, 0.9999, 0.9999999999999999)
+  expect (
+    noncentral_t_quantile(probability, freedom, 0.0) / t_quantile(probability, freedom)
+  ).is_near(1.0, 1e-9)
+}
+
+test "with two degrees of freedom, the noncentral t has a closed form" (hundredths: u16) {
+  probability = each(0.6, 0.95, 0.9999)
+  shift = F64(hundredths % 1000) / 100.0
+  t = noncentral_t_quantile(probability, 2, shift)
+  cosine = t / (t * t + 2.0).sqrt()
+  below = (shift / 2.0.sqrt()).erfc() / 2.0
+    + cosine * (-shift * shift / (t * t + 2.0)).exp() * (-shift * cosine / 2.0.sqrt()).erfc() / 2.0
+  expect ((1.0 - below) / (1.0 - probability)).is_near(1.0, 1e-9)
+}
+
 test "F tails match the printed tables" {
   (f, numerator, denominator, printed) = each(
     (4.1028, 2, 10, 0.05),
