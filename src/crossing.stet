@@ -1,4 +1,4 @@
-// Finds where a confidence bound first crosses the acceptance limit.
+// Finds where a confidence bound, or a tolerance bound, first crosses the acceptance limit.
 import ./study { max_month }
 import ./trend { Band }
 
@@ -18,10 +18,22 @@ pub fn Limit.accepts(self, value: F64) -> Bool {
 }
 
 // The edge of the band that faces the limit.
-pub fn Limit.bound(self, band: Band, month: F64) -> F64 {
+pub fn Limit.edge(self, band: Band, month: F64) -> F64 {
   match @side {
     :lower => band.lower(month)
     :upper => band.upper(month)
+  }
+}
+
+// The bound that has to stay within the limit: the tolerance bound if there is one, or else the
+// band's edge. In exact arithmetic a tolerance bound is always beyond that edge. It's held there,
+// so that a last digit can't let a coverage just above 0.5 lengthen a shelf life.
+pub fn Limit.bound(self, band: Band, month: F64) -> F64 {
+  edge = @edge(band, month)
+  width = band.tolerance_width(month) else return edge
+  match @side {
+    :lower => min(band.line.at(month) - width, edge)
+    :upper => max(band.line.at(month) + width, edge)
   }
 }
 
@@ -38,6 +50,19 @@ pub fn month_at(step: Int) -> F64 { F64(step) / F64(steps_per_month) }
 claim every step: Step { month_at(step) == F64(step) / 100.0 }
 
 pub spec fn is_within(band: Band, limit: Limit, step: Int) -> Bool {
+  is_mean_within(band, limit, step) and is_tolerance_within(band, limit, step)
+}
+
+pub spec fn is_tolerance_within(band: Band, limit: Limit, step: Int) -> Bool {
+  factors = band.factors else return true
+  k = factors.at(band.line.relative_error(month_at(step)))
+  match limit.side {
+    :lower => band.line.at(month_at(step)) - k * band.scatter >= limit.value
+    :upper => band.line.at(month_at(step)) + k * band.scatter <= limit.value
+  }
+}
+
+pub spec fn is_mean_within(band: Band, limit: Limit, step: Int) -> Bool {
   match limit.side {
     :lower => band.lower(month_at(step)) >= limit.value
     :upper => band.upper(month_at(step)) <= limit.value

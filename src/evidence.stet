@@ -4,10 +4,17 @@ import ./pooling { Decision, Levels }
 import ./scatter { ScatterTest }
 import ./shelf_life { Extension, ShelfLife, breaks_ties, estimate }
 import ./study { Lot, Study }
+import ./tolerance { Coverage }
 import ./trend { Band, Confidence }
 
 // What the user decides before the analysis.
-pub data Criteria { limit: Limit, confidence: Confidence, levels: Levels, extension: Extension }
+pub data Criteria {
+  limit: Limit,
+  confidence: Confidence,
+  coverage: Coverage? = none,  // Without one, the bound is for the mean.
+  levels: Levels,
+  extension: Extension,
+}
 
 pub data Evidence {
   study: Study,
@@ -51,7 +58,10 @@ pub fn analyze(study: Study, criteria: Criteria) -> Evidence {
 
   claim if succeeds { (result.decision is :single_lot) == (study.lots.size == 1) }
   claim if succeeds and result.decision is not :alone {
-    identical(result.bands, trend.fit(study, result.decision.model()).bands(criteria.confidence))
+    identical(
+      result.bands,
+      trend.fit(study, result.decision.model()).bands(criteria.confidence, criteria.coverage),
+    )
   }
 
   // On request, several lots share a scatter exactly when this study's test allows it.
@@ -67,7 +77,10 @@ pub fn analyze(study: Study, criteria: Criteria) -> Evidence {
 
   claim if succeeds and result.decision is :alone {
     every i, lot in study.lots {
-      identical(result.bands[i], trend.fit(lot.alone(), :separate).bands(criteria.confidence)[0])
+      identical(
+        result.bands[i],
+        trend.fit(lot.alone(), :separate).bands(criteria.confidence, criteria.coverage)[0],
+      )
     }
   }
 
@@ -129,9 +142,9 @@ pub fn analyze(study: Study, criteria: Criteria) -> Evidence {
 
   decision = pooling.decide(study, criteria.levels, scatter_test)
   bands = if decision is :alone {
-    study.lots.map(lot => scatter.own_fit(lot).bands(criteria.confidence)[0])
+    study.lots.map(lot => scatter.own_fit(lot).bands(criteria.confidence, criteria.coverage)[0])
   } else {
-    trend.fit(study, decision.model()).bands(criteria.confidence)
+    trend.fit(study, decision.model()).bands(criteria.confidence, criteria.coverage)
   }
 
   youngest = study.lots.find_min_by(lot => lot.span().last) else panic("a study has a lot")

@@ -1,4 +1,5 @@
 import random
+import ./crossing { Side, month_at }
 import ./distributions
 import ./samples { Level, Plan, at_least, study_of, testing_scatter }
 import ./study { Measurement }
@@ -80,21 +81,77 @@ test "at 95% confidence, one study in twenty overstates the true life" {
 
 test "lots stand alone exactly when their scatters differ, and otherwise go on as usual" (
   plan: Plan,
+  has_coverage: Bool,
 ) {
   study = plan.study()
-  found = analyze(study, testing_scatter(at_least(8.5)))
+  criteria = Criteria { ..at_least(8.5), coverage: if has_coverage { 0.9 } else { none } }
+  found = analyze(study, testing_scatter(criteria))
   scatters_differ = study.lots.size > 1
     and distributions.chi_square_tail(max(textbook.bartlett(study), 0.0), study.lots.size - 1)
       <= 0.5
   expect (found.decision is :alone) == scatters_differ
   if scatters_differ {
-    own = study.lots.map(lot => analyze(Study { lots: [lot] }, at_least(8.5)))
+    own = study.lots.map(lot => analyze(Study { lots: [lot] }, criteria))
     expect found.bands == own.map(only => only.bands[0])
     expect found.shelf_life.crossings == own.map(only => only.shelf_life.first_crossing())
     expect found.shelf_life.months == own.map(only => only.shelf_life.months).min()
   } else {
-    usual = analyze(study, at_least(8.5))
+    usual = analyze(study, criteria)
     expect found.decision == usual.decision and found.bands == usual.bands
     expect found.shelf_life == usual.shelf_life
   }
+}
+
+test "with a coverage, each lot crosses where the textbook's tolerance bound does" (
+  plan: Plan,
+  side: Side,
+) {
+  (value, outward) = if side == :lower { (7.0, -1.0) } else { (15.0, 1.0) }
+  criteria = Criteria { ..at_least(0.0), limit: Limit { side, value }, coverage: 0.9 }
+  found = analyze(plan.study(), criteria)
+  expected = regress(found.study, found.decision.model())
+  for lot, crossing in found.shelf_life.crossings {
+    steps = crossing.safe_steps()
+    for step in [0, steps / 2, max(steps - 1, 0), min(steps, 240_000)] {
+      month = month_at(step)
+      width = expected.tolerance_width(lot, month, 0.95, 0.9)
+      excess = outward * (expected.mean(lot, month) - value) + width
+      expect if step < steps { excess < 1e-8 * width } else { excess > -1e-8 * width }
+    }
+  }
+}
+
+test "a coverage never changes the pooling, and never delays a crossing" (plan: Plan, tests: Bool) {
+  (confidence, coverage) = each((0.95, 0.99), (0.5000000000000001, 0.5000000000000001))
+  var criteria = Criteria { ..at_least(8.5), confidence }
+  if tests { criteria = testing_scatter(criteria) }
+  for_mean = analyze(plan.study(), criteria)
+  found = analyze(plan.study(), Criteria { ..criteria, coverage })
+  expect found.decision == for_mean.decision and found.scatter_test == for_mean.scatter_test
+  expect found.shelf_life.months <= for_mean.shelf_life.months
+  for lot, crossing in found.shelf_life.crossings {
+    expect crossing.safe_steps() <= for_mean.shelf_life.crossings[lot].safe_steps()
+  }
+}
+
+test "of lots that cross together, the worst is the one whose tolerance bound is furthest out" {
+  // A's band for the mean reaches lower than B's, but B's packages vary more.
+  study = study_of("A,0,8.9 A,0,9.1 A,4,8.9 A,4,9.1 " + "B,0,8 B,0,12 B,4,8 B,4,12 ".repeat(20))
+  criteria = testing_scatter(at_least(20.0))
+  expect analyze(study, criteria).worst_lot().name == "A"
+  expect analyze(study, Criteria { ..criteria, coverage: 0.99 }).worst_lot().name == "B"
+}
+
+test "at 90% confidence, one study in ten overstates how long 95% of the packages pass" {
+  var rng = random.new(1), overstated = 0
+  criteria = Criteria { ..at_least(8.0 - 0.2 * 1.644854), confidence: 0.9, coverage: 0.95 }
+  for _ in 0..1000 {
+    // The true mean reaches 8 at month 20, and then 5% of the packages are under the limit.
+    rows =
+      [0, 3, 6, 9, 12, 18].map(month => "A,{month},{10.0 - 0.1 * F64(month) + 0.2 * rng.normal()}")
+    crossing = analyze(study_of(rows.join(" ")), criteria).shelf_life.first_crossing()
+    if crossing.safe_steps() > 20 * steps_per_month { overstated += 1 }
+  }
+
+  expect 72 <= overstated <= 128  // That's 100, give or take three standard deviations.
 }

@@ -10,6 +10,7 @@ import ./pooling { Alpha, Levels }
 import ./report
 import ./shelf_life { Extension, Factor }
 import ./study { Age, Study, is_in_range, parse_value }
+import ./tolerance { Coverage }
 import ./trend { Confidence }
 
 // The limit is read just as a measurement is.
@@ -30,7 +31,8 @@ data Options {
   file: cli.FileOrDash,                 // CSV with the columns lot, month and value
   limit: LimitValue,                    // the acceptance limit
   side: Side = :lower,                  // whether that's a lower or an upper limit
-  confidence: Confidence = 0.95,        // of the one-sided bound for the mean
+  confidence: Confidence = 0.95,        // of the one-sided bound
+  coverage: Coverage?,                  // if given, bound this share of packages, and not the mean
   scatter_alpha: Alpha?,                // if given, lots share a scatter only if p is above this
   slope_alpha: Alpha = 0.25,            // lots share a slope if p is above this
   intercept_alpha: Alpha = 0.25,        // and then a whole line if p is above this
@@ -50,6 +52,7 @@ fn Options.criteria(self) -> Criteria {
   Criteria {
     limit: Limit { side: @side, value: @limit.number },
     confidence: @confidence,
+    coverage: @coverage,
     levels: Levels { scatter: @scatter_alpha, slope: @slope_alpha, intercept: @intercept_alpha },
     extension: Extension { months: @max_extension, factor: @max_factor },
   }

@@ -33,10 +33,29 @@ fn case_file(name: Str) -> Text {
 }
 
 test "the owner's cases, word for word" with scenarios {
-  (name, options) = ("noisy_lot", "--limit 1.5 --scatter-alpha 0.05")
+  (name, options) = each(
+    ("pooled_packages", "--limit 1.5 --coverage 0.99 --unit 'N/15 mm'"),
+    ("separate_packages", "--limit 1.5 --confidence 0.9 --coverage 0.95"),
+    ("one_lot", "--limit 5.5 --side upper --coverage 0.999 --scatter-alpha 0.05"),
+    ("noisy_lot", "--limit 1.5 --scatter-alpha 0.05"),
+    ("noisy_upper", "--limit 5 --side upper --coverage 0.99 --scatter-alpha 0.05"),
+    ("equal_scatter", "--limit 1.5 --coverage 0.9 --scatter-alpha 0.05"),
+  )
   with_examples(() => {
     expect run_command("- {options} -o plot.svg", input: case_file("{name}.csv"))
       == CommandResult { stdout: case_file("{name}.txt") }
+  })
+}
+
+test "a coverage is above 0.5 and at most 0.9999" with scenarios {
+  with_examples(() => {
+    refused =
+      run_command("pooled --limit 1.5 --coverage {each("99", "1", "0.99991", "0.5", "nan")}")
+    expect refused is CommandResult { exit_code: 2, stdout: "", .. }
+    expect run_command("pooled --limit 1.5 --coverage 99").stderr.contains("at most 0.9999")
+    for share in ["0.5000001", "0.9999"] {
+      expect run_command("pooled --limit 1.5 --coverage {share}").exit_code == 0
+    }
   })
 }
 

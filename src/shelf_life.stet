@@ -1,4 +1,4 @@
-// Turns the lots' confidence bounds and the allowed extension into whole months.
+// Turns the lots' bounds and the allowed extension into whole months.
 import ./crossing { Crossing, Limit, first_crossing, is_within, month_at, steps_per_month }
 import ./study { Age, Months }
 import ./trend { Band }
@@ -120,8 +120,8 @@ pub spec fn breaks_ties(worst: Size, bands: [Band], crossings: [Crossing], limit
   (any i, other in crossings { limit.bound(bands[i], month_at(other.safe_steps())).is_nan() })
     or (every i, other in crossings {
       other.safe_steps() != steps or match limit.side {
-        :lower => bands[worst].lower(month) <= bands[i].lower(month)
-        :upper => bands[worst].upper(month) >= bands[i].upper(month)
+        :lower => limit.bound(bands[worst], month) <= limit.bound(bands[i], month)
+        :upper => limit.bound(bands[worst], month) >= limit.bound(bands[i], month)
       }
     })
 }

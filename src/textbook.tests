@@ -1,4 +1,5 @@
 // Regression as a textbook gives it, with a design matrix. It shares no arithmetic with trend.stet.
+import ./distributions { noncentral_t_quantile, normal_quantile }
 import ./study { Study }
 import ./trend { Model }
 
@@ -69,6 +70,19 @@ pub fn Regression.mean(self, lot: Int, month: F64) -> F64 {
 pub fn Regression.standard_error(self, lot: Int, month: F64) -> F64 {
   x = design_row(@model, @lot_count, lot, month)
   (dot(x, @inverse.map(row => dot(row, x))) * @squared_error / F64(@freedom)).sqrt()
+}
+
+// k times the scatter. It's solved for at this very month, with no table.
+pub fn Regression.tolerance_width(
+  self,
+  lot: Int,
+  month: F64,
+  confidence: F64,
+  coverage: F64,
+) -> F64 {
+  error = @standard_error(lot, month)
+  d = error / (@squared_error / F64(@freedom)).sqrt()
+  error * noncentral_t_quantile(confidence, @freedom, normal_quantile(coverage) / d)
 }
 
 // Bartlett's statistic, as the NIST handbook has it, with two fewer degrees of freedom than points.

@@ -1,7 +1,9 @@
 // Least-squares trend lines, and the confidence bands around them.
 import math
+import ./crossing { horizon_months }
 import ./distributions { Freedom }
 import ./study { Lot, Measurement, Span, Study, span_of }
+import ./tolerance { Coverage, FactorTable, Tolerance }
 
 // What the lots share: nothing, a slope, or a whole line.
 pub type Model = separate | parallel | pooled
@@ -23,6 +25,12 @@ spec fn Line.rests_on(self, measurements: [Measurement]) -> Bool {
 pub fn Line.at(self, month: F64) -> F64 { @mean_value + @slope * (month - @mean_month) }
 
 pub fn Line.residual(self, taken: Measurement) -> F64 { taken.value - @at(F64(taken.month)) }
+
+// The standard error of the line's value at a month, divided by the scatter.
+pub fn Line.relative_error(self, month: F64) -> F64 {
+  distance = month - @mean_month
+  (1.0 / F64(@count) + distance * distance / @month_spread).sqrt()
+}
 
 // There's a line for each lot, in the study's order. If the lots are pooled, all are the same.
 pub data Fit { lines: List<Line>, squared_error: F64, freedom: Freedom }
@@ -181,10 +189,17 @@ fn with_shared_slope(lines: [Line]) -> List<Line> {
 
 pub type Confidence = F64 where 0.5 < it < 1.0, "must be above 0.5 and below 1"
 
-// Each edge of a band is a one-sided confidence bound for the mean.
-pub data Band { line: Line, scatter: F64, freedom: Freedom, t_times_scatter: F64 }
+// Each edge of a band is a one-sided confidence bound for the mean. With a coverage, `factors`
+// gives a tolerance bound too.
+pub data Band {
+  line: Line,
+  scatter: F64,
+  freedom: Freedom,
+  t_times_scatter: F64,
+  factors: FactorTable? = none,
+}
 
-pub fn Fit.bands(self, confidence: Confidence) -> List<Band> {
+pub fn Fit.bands(self, confidence: Confidence, coverage: Coverage? = none) -> List<Band> {
   // Each band is around its own lot's line, and is as wide as this confidence and this fit make it.
   claim result.size == @lines.size
   claim every i, band in result { identical(band.line, @lines[i]) }
@@ -196,15 +211,43 @@ pub fn Fit.bands(self, confidence: Confidence) -> List<Band> {
     identical(band.t_times_scatter, distributions.t_quantile(confidence, @freedom) * @scatter())
   }
 
+  // There's a tolerance bound exactly when a coverage is given, and it's for that coverage.
+  claim every band in result {
+    if coverage is some(share) {
+      band.factors is some(factors) and identical(factors.tolerance, Tolerance {
+        confidence,
+        coverage: share,
+        freedom: @freedom,
+      })
+    } else {
+      band.factors is none
+    }
+  }
+
   t_times_scatter = distributions.t_quantile(confidence, @freedom) * @scatter()
-  @lines.map(line => Band { line, scatter: @scatter(), freedom: @freedom, t_times_scatter })
+  @lines.map(line => Band {
+    line,
+    scatter: @scatter(),
+    freedom: @freedom,
+    t_times_scatter,
+    factors: coverage.map(share => {
+      line.tabulate(Tolerance { confidence, coverage: share, freedom: @freedom })
+    }),
+  })
+}
+
+// Covers the search for a crossing, whose horizon is further from the mean month than month 0 is.
+fn Line.tabulate(self, tolerance: Tolerance) -> FactorTable {
+  tolerance.tabulate(@relative_error(@mean_month), @relative_error(F64(horizon_months)))
 }
 
 pub fn Band.lower(self, month: F64) -> F64 { @line.at(month) - @half_width(month) }
 
 pub fn Band.upper(self, month: F64) -> F64 { @line.at(month) + @half_width(month) }
 
-fn Band.half_width(self, month: F64) -> F64 {
-  distance = month - @line.mean_month
-  @t_times_scatter * (1.0 / F64(@line.count) + distance * distance / @line.month_spread).sqrt()
+fn Band.half_width(self, month: F64) -> F64 { @t_times_scatter * @line.relative_error(month) }
+
+// How far the tolerance bound is from the line, if there is one.
+pub fn Band.tolerance_width(self, month: F64) -> F64? {
+  @factors.map(factors => factors.at(@line.relative_error(month)) * @scatter)
 }

@@ -89,7 +89,7 @@ fn trend(plot: Panel, evidence: Evidence, lot: Size) -> Html {
   parts = stretches(band.line.span, end).map(part => {
     outline = curve(plot, part, month => band.upper(month))
       + curve(plot, part, month => band.lower(month)).reversed()
-    bound = curve(plot, part, month => evidence.criteria.limit.bound(band, month))
+    bound = curve(plot, part, month => evidence.criteria.limit.edge(band, month))
     line = [F64(part.from), F64(part.to)].map(month => plot.point(month, band.line.at(month)))
     svg.group(part.basis.name, [
       svg.polygon(outline, color, opacity * part.basis.shade),

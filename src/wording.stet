@@ -35,9 +35,10 @@ pub fn reason(evidence: Evidence) -> Text {
   }
 
   name = evidence.worst_lot().name
+  kind = if evidence.criteria.coverage is none { "confidence" } else { "tolerance" }
   match evidence.decision {
-    :single_lot => "Set by the confidence bound of lot {name}."
-    :pooled(_, _) => "Set by the confidence bound of the pooled lots."
+    :single_lot => "Set by the {kind} bound of lot {name}."
+    :pooled(_, _) => "Set by the {kind} bound of the pooled lots."
     :alone | :separate(_) | :parallel(_, _) =>
       "The lots cannot be pooled, so it is set by the worst lot, {name}."
   }
@@ -130,7 +131,13 @@ fn sharing_finding(shared: Str, statistic: Str, p_value: F64, level: F64) -> Fin
 fn crossing_finding(evidence: Evidence, unit: Str?) -> Finding {
   side = evidence.criteria.limit.side
   confidence = numerals.percent(evidence.criteria.confidence)
-  bound = "The one-sided {confidence} {side.name} confidence bound for the mean"
+  kind = if evidence.criteria.coverage is some(share) {
+    "tolerance bound for {numerals.percent(share)} of the packages"
+  } else {
+    "confidence bound for the mean"
+  }
+
+  bound = "The one-sided {confidence} {side.name} {kind}"
   owner = if evidence.is_pooled() { "the pooled lots" } else { "lot {evidence.worst_lot().name}" }
   limit = "the limit of {with_unit("{evidence.criteria.limit.value}", unit)}"
   detail = match evidence.shelf_life.first_crossing() {
@@ -175,11 +182,13 @@ pub fn cautions(evidence: Evidence) -> List<Text> {
   limit = evidence.criteria.limit
   outside = evidence.study.measurements().filter(taken => not limit.accepts(taken.value))
   if outside.min_by(taken => taken.month) is some(earliest) {
-    found.push(
-      "{outside.size.with_noun("measurement is", "measurements are")} {limit.side.outside} the "
-        + "limit, starting at month {F64(earliest.month)}. The bound is for the mean, and does not "
-        + "cover single packages."
-    )
+    var caution = "{outside.size.with_noun("measurement is", "measurements are")} "
+      + "{limit.side.outside} the limit, starting at month {F64(earliest.month)}."
+    if evidence.criteria.coverage is none {
+      caution += " The bound is for the mean, and does not cover single packages."
+    }
+
+    found.push(caution)
   }
 
   if evidence.study.lots.size == 1 { found.push("One lot cannot show how much lots vary.") }

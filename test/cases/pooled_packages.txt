@@ -1,0 +1,28 @@
+Shelf life: 22 months
+Set by the tolerance bound of the pooled lots.
+
+Pooling decision
+  Can the lots share a slope? Yes
+    F(2, 24) = 0.05 and p = 0.949, which is above the threshold of 0.25.
+  Can the lots share a whole line? Yes
+    F(2, 26) = 0.42 and p = 0.664, which is above the threshold of 0.25.
+  Pooled: one line
+    Neither test found a difference, so one line is fitted to all the lots.
+
+From bound to shelf life
+  First crossing: 22.65 months
+    The one-sided 95% lower tolerance bound for 99% of the packages of the
+    pooled lots goes below the limit of 1.5 N/15 mm, within the measured months.
+  Extension cap: 36 months
+    The data ends at month 24. The shelf life may go at most 12 months beyond
+    that, and be at most 2 times as long.
+  Shelf life: 22 months
+    The earlier of the two is rounded down to whole months.
+
+Lot     Points   Months  Intercept  Slope/month  First crossing
+A-2401      10  0 to 24       3.02     -0.04264    22.65 months
+A-2407      10  0 to 24       3.02     -0.04264    22.65 months
+B-2412      10  0 to 24       3.02     -0.04264    22.65 months
+
+Least-squares lines. The bands use one residual standard deviation from all the
+data: 0.1736 N/15 mm, with 28 degrees of freedom.
