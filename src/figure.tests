@@ -112,7 +112,8 @@ test "a distant crossing is named, and doesn't squeeze the data" {
 }
 
 test "the figure says all that the report does" (plan: Plan) {
-  found = analyze(plan.study(), each(at_least(8.5), testing_scatter(at_least(8.5))))
+  with_options = testing_scatter(Criteria { ..at_least(8.5), coverage: 0.9 })
+  found = analyze(plan.study(), each(at_least(8.5), with_options))
   shown = page_of(found).elements.map(drawn => drawn.words).join(" ").words().list().join(" ")
   for line in report.render(found, none).lines() {
     expect shown.contains(line.words().list().join(" "))
@@ -251,5 +252,34 @@ test "extreme input is refused, or drawn with finite coordinates" (
   found = analyze(study, criteria) catch _ { return }
   page = page_of(found)
   expect page.find("measurements", "path").size == 2 * rows.size
+  expect page.elements.all(drawn => not drawn.words.contains("NaN"))
+}
+
+table OddCoverage | share: F64 {
+  least           | 0.5000000000000001
+  most            | 0.9999
+}
+
+test "with the options too, extreme input is refused or drawn with finite coordinates" (
+  values: [OddValue; 6],
+  months: [OddMonth; 2],
+  side: Side,
+  limit: OddValue,
+  confidence: OddConfidence,
+  coverage: OddCoverage,
+  tests_scatter: Bool,
+) {
+  rows = List.filled_by(6, i => "L{i / 3},{months[i % 2].text},{values[i].number}")
+  var criteria = Criteria {
+    ..at_least(0.0),
+    limit: Limit { side, value: limit.number },
+    confidence: confidence.level,
+    coverage: coverage.share,
+  }
+
+  if tests_scatter { criteria = testing_scatter(criteria) }
+  found = analyze(study_of(rows.join(" ")), criteria) catch _ { return }
+  page = page_of(found)
+  expect page.find("measurements", "path").size == 12
   expect page.elements.all(drawn => not drawn.words.contains("NaN"))
 }

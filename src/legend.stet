@@ -34,7 +34,9 @@ fn line_entries(evidence: Evidence) -> List<Entry> {
   side = evidence.criteria.limit.side
   band = Area { left: 0.0, top: -6.0, right: symbol_width, bottom: 6.0 }
   edge = if side == :lower { band.bottom } else { band.top }
-  [
+  bound = "one-sided {confidence} {side.name}"
+  subject = if evidence.criteria.coverage is none { "" } else { " for the mean" }
+  var entries: List<Entry> = [
     Entry { symbol: line_symbol(:measured), label: "Trend over measured months" },
     Entry { symbol: line_symbol(:projected), label: "Projected, with no measurements" },
     Entry {
@@ -42,9 +44,18 @@ fn line_entries(evidence: Evidence) -> List<Entry> {
         svg.rectangle(band, svg.ink, 0.2),
         svg.line(0.0, edge, symbol_width, edge, Stroke { color: svg.ink, width: 1.4 }),
       ]),
-      label: "Confidence band, edged by its one-sided {confidence} {side.name} bound",
+      label: "Confidence band, edged by its {bound} bound{subject}",
     },
   ]
+  if evidence.criteria.coverage is some(share) {
+    ends = [Point { x: 0.0, y: 0.0 }, Point { x: symbol_width, y: 0.0 }]
+    entries.push(Entry {
+      symbol: svg.double_line(ends, Stroke { color: svg.ink, width: 5.0 }),
+      label: "The {bound} tolerance bound for {numerals.percent(share)} of the packages",
+    })
+  }
+
+  entries
 }
 
 fn line_symbol(basis: Basis) -> Html {

@@ -75,6 +75,12 @@ pub fn polyline(points: [Point], stroke: Stroke) -> Html {
     """
 }
 
+// Two thin lines side by side, which are the stroke with its middle painted out.
+pub fn double_line(points: [Point], stroke: Stroke) -> Html {
+  middle = Stroke { ..stroke, color: paper, width: px(stroke.width * 0.4) }
+  Html.join([polyline(points, stroke), polyline(points, middle)])
+}
+
 pub fn polygon(points: [Point], fill: Str, opacity: F64 = 1.0) -> Html {
   "<polygon points='{listed(points)}' fill='{fill}' fill-opacity='{opacity.round_to(3)}'/>\n"
 }

@@ -1,11 +1,11 @@
-// The main plot: measurements, trend lines, confidence bands and the limit.
+// The main plot: measurements, trend lines, confidence bands, tolerance bounds and the limit.
 import markup
 import ./axis { Axis }
 import ./evidence { Evidence }
 import ./milestones
 import ./panel { Panel, labels_height, limit_color, lot_color }
 import ./stretch { Stretch, stretches }
-import ./study { Months, span_of }
+import ./study { Months, Span, span_of }
 import ./svg { Area, Block, Font, Point, Stroke }
 import ./wording
 
@@ -27,7 +27,8 @@ pub fn month_axis(evidence: Evidence, left: F64, right: F64) -> Axis {
   Axis.for_months(last, left, right)
 }
 
-// Covers the data, the limit, and the worst band as far as its crossing. The rest may be clipped.
+// Covers the data, the limit, and the worst band and bound as far as their crossing. The rest may
+// be clipped.
 fn value_axis(evidence: Evidence, months: Axis) -> Axis {
   limit = evidence.criteria.limit
   band = evidence.bands[evidence.shelf_life.worst]
@@ -36,7 +37,7 @@ fn value_axis(evidence: Evidence, months: Axis) -> Axis {
     0.0,
     min(evidence.shelf_life.first_crossing().month() else months.high, months.high),
   ] {
-    values.append([band.lower(month), band.upper(month)])
+    values.append([band.lower(month), band.upper(month), limit.bound(band, month)])
   }
 
   values.sort()
@@ -54,7 +55,12 @@ fn value_axis(evidence: Evidence, months: Axis) -> Axis {
 pub fn draw(evidence: Evidence, months: Axis, quantity: Str, unit: Str?) -> Block {
   plot = Panel { x: months, y: value_axis(evidence, months) }
   area = plot.area()
-  trends = drawing_order(evidence).map(lot => trend(plot, evidence, lot))
+  lots = drawing_order(evidence)
+  var trends = lots.map(lot => trend(plot, evidence, lot))
+  if evidence.criteria.coverage is not none {
+    trends += lots.map(lot => tolerance_bound(plot, evidence, lot))
+  }
+
   markers = plot.markers(evidence.study, (_, taken) => taken.value)
   content: Html = """
     <clipPath id='plot'>{svg.rectangle(area, svg.paper)}</clipPath>
@@ -76,17 +82,25 @@ fn drawing_order(evidence: Evidence) -> List<Size> {
   lots + [worst]
 }
 
+fn line_color(evidence: Evidence, lot: Size) -> Str {
+  if evidence.is_pooled() { svg.ink } else { lot_color(lot) }
+}
+
+fn stretches_across(plot: Panel, measured: Span) -> List<Stretch> {
+  end = Months.from_float(plot.x.high, :floor) else panic("the axis ends at a whole month")
+  stretches(measured, end)
+}
+
 fn trend(plot: Panel, evidence: Evidence, lot: Size) -> Html {
   band = evidence.bands[lot]
-  color = if evidence.is_pooled() { svg.ink } else { lot_color(lot) }
+  color = line_color(evidence, lot)
   (opacity, line_width, bound_width) = if lot == evidence.shelf_life.worst {
     (0.22, 2.6, 1.4)
   } else {
     (0.12, 1.6, 0.7)
   }
 
-  end = Months.from_float(plot.x.high, :floor) else panic("the axis ends at a whole month")
-  parts = stretches(band.line.span, end).map(part => {
+  parts = stretches_across(plot, band.line.span).map(part => {
     outline = curve(plot, part, month => band.upper(month))
       + curve(plot, part, month => band.lower(month)).reversed()
     bound = curve(plot, part, month => evidence.criteria.limit.edge(band, month))
@@ -99,6 +113,19 @@ fn trend(plot: Panel, evidence: Evidence, lot: Size) -> Html {
   })
 
   svg.group("trend", parts)
+}
+
+// A double line can't be taken for a trend or a band's edge, even in a black and white copy.
+fn tolerance_bound(plot: Panel, evidence: Evidence, lot: Size) -> Html {
+  band = evidence.bands[lot]
+  width = if lot == evidence.shelf_life.worst { 5.0 } else { 3.5 }
+  parts = stretches_across(plot, band.line.span).map(part => {
+    bound = curve(plot, part, month => evidence.criteria.limit.bound(band, month))
+    stroke = Stroke { color: line_color(evidence, lot), width, dashes: part.basis.dashes }
+    svg.group(part.basis.name, [svg.double_line(bound, stroke)])
+  })
+
+  svg.group("tolerance", parts)
 }
 
 fn curve(plot: Panel, part: Stretch, value_at: fn(F64) -> F64) -> List<Point> {

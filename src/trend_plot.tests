@@ -3,7 +3,7 @@ import ./crossing { Limit, Side }
 import ./distributions
 import ./evidence { Criteria, analyze }
 import ./readback { Drawn, Page, Ruler, is_inside, page_of, tolerance }
-import ./samples { Plan, at_least, study_of }
+import ./samples { Plan, at_least, study_of, testing_scatter }
 import ./shelf_life { Extension }
 import ./textbook
 
@@ -21,6 +21,11 @@ fn shapes_of(page: Page, found: Evidence, lot: Size) -> List<Shapes> {
     bound: lines[2 * i],
     line: lines[2 * i + 1],
   })
+}
+
+fn tolerance_lines(page: Page, found: Evidence, lot: Size) -> List<Drawn> {
+  color = if found.is_pooled() { svg.ink } else { lot_color(lot) }
+  page.find("tolerance", "polyline").filter(line => line.get("stroke") == color)
 }
 
 // An outline runs to the right along its upper edge, and back along its lower one.
@@ -59,14 +64,23 @@ fn expect_traces(ruler: Ruler, points: [Point], value_at: fn(F64) -> F64) {
   }
 }
 
+// The textbook's regression for a lot, and the lot's place in it.
+fn regression_of(found: Evidence, lot: Size) -> (textbook.Regression, Size) {
+  if found.decision is :alone {
+    (textbook.regress(found.study.lots[lot].alone(), :separate), 0)
+  } else {
+    (textbook.regress(found.study, found.decision.model()), lot)
+  }
+}
+
 fn expect_textbook_shapes(found: Evidence) {
-  expected = textbook.regress(found.study, found.decision.model())
-  t = distributions.t_quantile(found.criteria.confidence, expected.freedom)
   page = page_of(found)
   ruler = page.ruler("trend-plot")
-  for lot in 0..found.study.lots.size {
+  for index in 0..found.study.lots.size {
+    (expected, lot) = regression_of(found, index)
+    t = distributions.t_quantile(found.criteria.confidence, expected.freedom)
     var reached = ruler.x(0.0)
-    for shapes in shapes_of(page, found, lot) {
+    for shapes in shapes_of(page, found, index) {
       (upper, lower) = edges_of(shapes.band.points)
       expect_traces(ruler, shapes.line.points, x => expected.mean(lot, x))
       expect_traces(ruler, upper, x => expected.mean(lot, x) + t * expected.standard_error(lot, x))
@@ -130,7 +144,12 @@ fn expect_ring_on_bound(found: Evidence) {
   page = page_of(found)
   ruler = page.ruler("trend-plot")
   rings = page.find("crossing", "circle").map(ring => ring.points[0])
-  bound = shapes_of(page, found, found.shelf_life.worst).flat_map(shapes => shapes.bound.points)
+  bound = if found.criteria.coverage is none {
+    shapes_of(page, found, found.shelf_life.worst).flat_map(shapes => shapes.bound.points)
+  } else {
+    tolerance_lines(page, found, found.shelf_life.worst).flat_map(line => line.points)
+  }
+
   (left, right) = ends_of(bound)
   x = ruler.x(found.shelf_life.first_crossing().month() else F64.infinity())
   expect rings.size == if x <= right { 1 } else { 0 }
@@ -199,4 +218,72 @@ test "a band that bends sharply on a long axis is still drawn true" {
   found = analyze(study_of(rows), Criteria { ..at_least(least), extension })
   expect_ring_on_bound(found)
   expect_textbook_shapes(found)
+}
+
+fn analyze_packages(plan: Plan, side: Side) -> Evidence {
+  limit = Limit { side, value: if side == :lower { 7.0 } else { 15.0 } }
+  analyze(plan.study(), testing_scatter(Criteria { ..at_least(0.0), limit, coverage: 0.9 }, 0.2))
+}
+
+test "with both options, the bands are for the mean, and the ring is on the tolerance bound" (
+  plan: Plan,
+  side: Side,
+) {
+  found = analyze_packages(plan, side)
+  expect_textbook_shapes(found)
+  expect_ring_on_bound(found)
+}
+
+test "each tolerance bound is where the textbook puts it, and dashed where its line is" (
+  plan: Plan,
+  side: Side,
+) {
+  found = analyze_packages(plan, side)
+  page = page_of(found)
+  ruler = page.ruler("trend-plot")
+  outward = if side == :lower { -1.0 } else { 1.0 }
+  for index in 0..found.study.lots.size {
+    (expected, lot) = regression_of(found, index)
+    trends = shapes_of(page, found, index)
+    bounds = tolerance_lines(page, found, index)
+    expect bounds.map(bound => ends_of(bound.points)) == trends.map(it => ends_of(it.line.points))
+    expect bounds.map(is_dashed) == trends.map(shapes => is_dashed(shapes.line))
+    expect bounds.count(is_dashed) == bounds.size - 1
+
+    // The textbook's k is slow, so this tries each stretch's ends and its middle.
+    for points in bounds.map(bound => copy bound.points) {
+      for point in [points[0], points[points.size / 2], points[points.size - 1]] {
+        expect ruler.is_on(point, x => {
+          expected.mean(lot, x) + outward * expected.tolerance_width(lot, x, 0.95, 0.9)
+        })
+      }
+    }
+  }
+}
+
+test "only with a coverage is there a double line, and the legend names it" {
+  study = study_of("A,0,9 A,0,11 A,4,7 A,4,9")
+  expect page_of(analyze(study, at_least(0.0))).find("tolerance", "polyline").is_empty()
+
+  page = page_of(analyze(study, Criteria { ..at_least(0.0), coverage: 0.975 }))
+  [outer, inner, ..] = page.find("tolerance", "polyline") else panic("no double line")
+  expect outer.points == inner.points and inner.get("stroke") == svg.paper
+  widths = [outer, inner].map(line => copy line.get("stroke-width"))
+  expect widths == ["5", "2"]
+  expect page.find("legend", "polyline")[3..].map(line => copy line.get("stroke-width")) == widths
+  expect page.find("legend", "text")[3..].map(label => label.words) == [
+    "Confidence band, edged by its one-sided 95% lower bound for the mean",
+    "The one-sided 95% lower tolerance bound for 97.5% of the packages",
+  ]
+}
+
+test "a tolerance bound is drawn true beyond the search's horizon" {
+  extension = Extension { months: 1200, factor: 2 }
+  study = study_of("A,0,9 A,0,11 A,1200,7 A,1200,9")
+  found = analyze(study, Criteria { ..at_least(-30.0), coverage: 0.9, extension })
+  expected = textbook.regress(study, :separate)
+  page = page_of(found)
+  expect_traces(page.ruler("trend-plot"), tolerance_lines(page, found, 0)[1].points, x => {
+    expected.mean(0, x) - expected.tolerance_width(0, x, 0.95, 0.9)
+  })
 }
