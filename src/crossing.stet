@@ -27,8 +27,9 @@ pub fn Limit.edge(self, band: Band, month: F64) -> F64 {
 
 // The bound that has to stay within the limit: the tolerance bound if there is one, or else the
 // band's edge. In exact arithmetic a tolerance bound is always beyond that edge. It's held there,
-// so that a last digit can't let a coverage just above 0.5 lengthen a shelf life.
-pub fn Limit.bound(self, band: Band, month: F64) -> F64 {
+// so that a last digit can't let a coverage just above 0.5 lengthen a shelf life. Unless this is
+// inlined, the search is four times slower without a coverage.
+pub inline fn Limit.bound(self, band: Band, month: F64) -> F64 {
   edge = @edge(band, month)
   width = band.tolerance_width(month) else return edge
   match @side {

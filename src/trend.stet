@@ -248,6 +248,6 @@ pub fn Band.upper(self, month: F64) -> F64 { @line.at(month) + @half_width(month
 fn Band.half_width(self, month: F64) -> F64 { @t_times_scatter * @line.relative_error(month) }
 
 // How far the tolerance bound is from the line, if there is one.
-pub fn Band.tolerance_width(self, month: F64) -> F64? {
+pub inline fn Band.tolerance_width(self, month: F64) -> F64? {
   @factors.map(factors => factors.at(@line.relative_error(month)) * @scatter)
 }
