@@ -1,5 +1,6 @@
 // The whole analysis of a study. The report and the figure only present what it finds.
 import ./crossing { Limit, is_within, steps_per_month }
+import ./distributions
 import ./pooling { Decision, Levels }
 import ./scatter { ScatterTest }
 import ./shelf_life { Extension, ShelfLife, breaks_ties, estimate }
@@ -86,7 +87,19 @@ pub fn analyze(study: Study, criteria: Criteria) -> Evidence {
 
   claim if succeeds { result.bands.size == study.lots.size }
 
+  // A coverage adds a tolerance bound to every band, and leaves its edges as they are.
+  claim if succeeds {
+    every band in result.bands { (band.factors is none) == (criteria.coverage is none) }
+  }
+
+  claim if succeeds {
+    every i, band in result.bands {
+      has_edges_of(band, study, result.decision, i, criteria.confidence)
+    }
+  }
+
   // The shelf life is the most whole months that every lot supports.
+  claim if succeeds { result.shelf_life.months >= 0 }
   claim if succeeds {
     is_supported(result.shelf_life.months, study, result.bands, criteria)
   }
@@ -153,10 +166,85 @@ pub fn analyze(study: Study, criteria: Criteria) -> Evidence {
   Evidence { study, criteria, scatter_test, decision, bands, youngest, shelf_life: life }
 }
 
+spec fn has_edges_of(
+  band: Band,
+  study: Study,
+  decision: Decision,
+  lot: Int,
+  confidence: Confidence,
+) -> Bool {
+  (fitted, place) = if decision is :alone { (study.lots[lot].alone(), 0) } else { (study, lot) }
+  trend.fit(fitted, decision.model()) returns fit
+    and identical(band.line, fit.lines[place])
+    and identical(
+      band.t_times_scatter,
+      distributions.t_quantile(confidence, fit.freedom) * fit.scatter(),
+    )
+}
+
 // A shelf life of 0 promises nothing, so it needs no bound to be within the limit.
 spec fn is_supported(months: Int, study: Study, bands: [Band], criteria: Criteria) -> Bool {
   (every lot in study.lots { criteria.extension.allows(months, lot.span().last) })
     and (months == 0 or every band in bands {
       every step in 0..=months * steps_per_month { is_within(band, criteria.limit, step) }
     })
+}
+
+// Asking for a coverage leaves the pooling alone, and can only shorten the shelf life.
+pub proof fn coverage_never_lengthens(study: Study, criteria: Criteria) {
+  claim if analyze(study, criteria) returns found
+      and analyze(study, Criteria { ..criteria, coverage: none }) returns for_mean {
+    identical(found.scatter_test, for_mean.scatter_test)
+      and identical(found.decision, for_mean.decision)
+      and found.shelf_life.months <= for_mean.shelf_life.months
+  }
+
+  if analyze(study, criteria) returns found
+      and analyze(study, Criteria { ..criteria, coverage: none }) returns for_mean {
+    prove identical(found.decision, for_mean.decision)
+    prove every i, band in for_mean.bands { is_mean_part(band, found.bands[i]) }
+    prove for_mean.shelf_life.months >= 0
+    if found.shelf_life.months > for_mean.shelf_life.months {
+      mean_supports_as_much(
+        found.shelf_life.months,
+        for_mean.shelf_life.months + 1,
+        study,
+        found.bands,
+        for_mean.bands,
+        criteria,
+      )
+    }
+  }
+}
+
+spec fn is_mean_part(part: Band, whole: Band) -> Bool {
+  identical(part.line, whole.line)
+    and identical(part.t_times_scatter, whole.t_times_scatter)
+    and part.factors is none
+}
+
+proof fn mean_supports_as_much(
+  months: Int,
+  fewer: Int,
+  study: Study,
+  bands: [Band],
+  means: [Band],
+  criteria: Criteria,
+) {
+  require 0 < fewer <= months <= crossing.horizon_months,
+    is_supported(months, study, bands, criteria)
+  require means.size == bands.size, every i, band in means { is_mean_part(band, bands[i]) }
+
+  claim is_supported(fewer, study, means, criteria)
+}
+
+// A lot that stands alone has the very band and bound that it gets as the only lot in the file.
+pub proof fn alone_is_as_the_only_lot(study: Study, criteria: Criteria, lot: Size) {
+  require lot < study.lots.size
+
+  claim if analyze(study, criteria) returns found
+      and found.decision is :alone
+      and analyze(study.lots[lot].alone(), criteria) returns only {
+    identical(found.bands[lot], only.bands[0])
+  }
 }

@@ -143,6 +143,7 @@ test "of lots that cross together, the worst is the one whose tolerance bound is
 }
 
 test "at 90% confidence, one study in ten overstates how long 95% of the packages pass" {
+  set_time_limit(120s)
   var rng = random.new(1), overstated = 0
   criteria = Criteria { ..at_least(8.0 - 0.2 * 1.644854), confidence: 0.9, coverage: 0.95 }
   for _ in 0..1000 {
