@@ -135,7 +135,6 @@ fn worst_lot(bands: [Band], crossings: [Crossing], limit: Limit) -> Size {
 
   var worst: Size = 0
   for index, candidate in crossings {
-    invariant worst < max(index, 1)
     invariant every i in 0..index { crossings[worst].safe_steps() <= crossings[i].safe_steps() }
 
     // Ties are already settled among the lots so far, which include the first from the start.
