@@ -48,6 +48,7 @@ None. SPEC.md names no standard. Where it's silent, the program follows the meth
   from the earliest measurement of any lot to the latest.
 - In both plots, lots that share exactly the same month are set side by side in the file's order,
   with their markers' centers within 10 pixels of it. At the left edge, they keep clear of the labels.
+  That leaves room for three lots. More of them overlap in part.
 - With `--coverage`, the figure keeps the bands for the mean, and adds each line's tolerance bound as
   a double line. The crossing's ring is on that bound.
 - When lots stand alone, the table has a Scatter column, and the leftover errors show each lot's own

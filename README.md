@@ -1,8 +1,9 @@
 # Shelf Life Evidence Plot
 
 Plots aging tests for several production lots, decides whether the lots can be pooled, and finds
-where the confidence bound meets the acceptance limit. One SVG page shows the trend lines and their
-bands, the first crossing, the leftover errors and the reasons for the result.
+where the bound, for the mean or for single packages, meets the acceptance limit. One SVG page shows
+the trend lines and their bands, the first crossing, the leftover errors and the reasons for the
+result.
 
 ## Running it
 
@@ -18,11 +19,15 @@ The input is CSV, from a file or from `-`, with a row for each package that was 
     A-2401,0,3.36
     A-2401,3,3.22
 
+A point is always a decimal point, whatever separates the columns: `1.100` is 1.1, and never 1100.
+
 | Option | Default | Meaning |
 |-|-|-|
 | `--limit` | required | The acceptance limit |
 | `--side` | `lower` | Whether that's a `lower` or an `upper` limit |
-| `--confidence` | 0.95 | Of the one-sided bound for the mean. For one edge of a two-sided 95% band, give 0.975 |
+| `--confidence` | 0.95 | Of the one-sided bound. For one edge of a two-sided 95% band, give 0.975 |
+| `--coverage` | | The share of packages that must pass, above 0.5 and at most 0.9999. Without it, the bound is for the mean |
+| `--scatter-alpha` | | Lots share a scatter only if that test's p is above this. Without it, they always do |
 | `--slope-alpha` | 0.25 | Lots share a slope if that test's p is above this |
 | `--intercept-alpha` | 0.25 | They then share a whole line if that test's p is above this |
 | `--max-extension` | 12 | The most months allowed beyond the data |
@@ -34,12 +39,19 @@ It exits with 0 when it has a result, even if that's no shelf life, with 1 for d
 
 ## Method
 
-1. An F test compares parallel lines with a separate line for each lot. If the lots can share a
+1. With `--scatter-alpha`, Bartlett's test compares the lots' scatters about their own lines. If they
+   differ, each lot stands alone, with its own line, scatter and degrees of freedom, and step 2 is
+   skipped. That can shorten the result, or lengthen it if the worst lot is a quiet one.
+2. An F test compares parallel lines with a separate line for each lot. If the lots can share a
    slope, a second compares one pooled line with the parallel lines.
-2. Each bound is followed from month 0, in hundredths of a month, until it leaves the limit.
-3. The shelf life is the earliest crossing, or the extension cap if that's sooner, rounded down.
+3. Each lot's bound is the confidence bound for its mean. With `--coverage`, it's the tolerance bound,
+   k times the scatter from the fitted value. Let d be that value's standard error over the scatter,
+   and z the normal quantile of the coverage. Then k is d times the `--confidence` quantile of the
+   noncentral t distribution, with the scatter's degrees of freedom and noncentrality z/d.
+4. Each bound is followed from month 0, in hundredths of a month, until it leaves the limit.
+5. The shelf life is the earliest crossing, or the extension cap if that's sooner, rounded down.
 
-[NOTES.md](NOTES.md) has the choices that your statistician should confirm.
+[NOTES.md](NOTES.md) has the finer rules.
 
 ## What's proved, and what's only tested
 
@@ -49,18 +61,24 @@ that the right result is drawn from them.
 Proved, for every study that gets a result:
 - The shelf life is within the allowed extension beyond every lot's last measurement.
 - Unless it's 0, every lot's computed bound is within the limit at each hundredth of a month in it.
+  With a coverage, that goes for its tolerance bound and for its bound for the mean.
 - One more month would break one of those two rules, and the result records which. If it would break
   both, that's the bound.
 - The cap is the tighter of the extension's two limits, counted from the lot whose data ends first.
 - Each lot's crossing is where its own bound first leaves the limit, within 200 years.
 - No lot's bound crosses at an earlier hundredth than that of the lot that's picked as the worst. Of
   those that tie, none is further outside the limit, provided that the bounds are numbers.
-- Lots share a slope, and then a line, exactly when the computed p-values are above the thresholds.
-  The first compares this study's parallel and separate fits, and the second its pooled and parallel.
+- With a coverage, the pooling decision is the same as without it, and the shelf life is no longer.
+- With a threshold for scatter, several lots share one exactly when the computed p-value of this
+  study's test is above it. Without a threshold, or with one lot, there's no such test.
+- A lot that stands alone has exactly the band and the bound that it gets as the only lot in a study.
+- Lots that share a scatter share a slope, and then a line, exactly when the computed p-values are
+  above the thresholds. The first compares this study's parallel and separate fits, and the second
+  its pooled and parallel.
 - Parallel lots have one slope and keep their own means. Pooled lots have one line, fitted to every
   measurement. Separate lots each have the line that they'd have alone.
 - Each lot's band is around its own line, and uses the given confidence, and the chosen fit's scatter
-  and degrees of freedom.
+  and degrees of freedom. So does its tolerance bound, with the given coverage.
 - A line's measured months run from its lot's first measurement to its last, or over those of all the
   lots if they're pooled.
 - The stretches cover the months from 0 to a given end, with no gap or overlap. One that's classed as
@@ -69,9 +87,12 @@ Proved, for every study that gets a result:
 - The figure and the report are handed the analysis of the study that was read.
 
 Proved, about refusals:
-- The analysis refuses a study only if one of its three fits does, and always if the separate fit
-  does. A fit refuses exactly when a lot has only one month, no measurement is left to estimate the
-  scatter from, or the computed scatter is no more than rounding noise.
+- A limit that reaches the analysis is 0, or from 1e-100 to 1e100 in size. That one which is too small
+  for a float, such as 1e-400, is refused and not read as 0 is only tested.
+- The analysis refuses a study only if one of its three fits does, or a lot's own fit when scatter is
+  tested. It always does if the separate fit or one of those lots' fits does. A fit refuses exactly
+  when a lot has only one month, no measurement is left to estimate the scatter from, or the computed
+  scatter is no more than rounding noise.
 - Refused data never reaches the step that saves or prints the figure, and a run fails if that step
   does.
 - Nothing is saved until the check against overwriting a study has passed. That the check recognizes
@@ -84,10 +105,18 @@ Only tested:
 - The arithmetic behind the lines, the scatter, the bounds, the F statistics and the p-values,
   including that a shared slope draws on every lot. It's compared with printed tables, numerical
   integration and a separate matrix regression, and with the truth in 2,000 simulated studies.
+- Bartlett's statistic and its p-value, against the textbook's formula, printed tables and 2,000
+  simulated studies.
+- The factor k, which is solved for at a table of values of d and interpolated between them. It's
+  compared with printed tables, with 30-digit integrals at the extremes, to eight digits, and with the
+  truth in 1,000 simulated studies. In case its last digits err, a tolerance bound is held at or
+  beyond the bound for the mean, and that's why a coverage provably never lengthens a shelf life.
+- That ten lots with 10,000 rows take under three seconds with a coverage.
 - How little scatter counts as rounding noise.
 - The drawing, including that projected stretches are dashed and paler. The tests measure the finished
   SVG against its own axes, and set each line, band and bound beside the matrix regression's. They
-  also check that the worst bound passes through the crossing's ring.
+  also check that the worst bound passes through the crossing's ring, that tolerance bounds are
+  dashed where they're projected, and that lots which share a month stand side by side.
 - The sentences and the table, including that they print the right part of the result.
 - Reading the CSV, including that no row is lost, and turning the options into thresholds.
-- The messages and exit codes, and saving the file.
+- The messages and exit codes, including which lot a refusal names, and saving the file.
