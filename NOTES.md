@@ -1,12 +1,18 @@
 # Notes
 
 ## Open questions
-None. SPEC.md names no standard. Where it's silent, the program follows the method of ICH Q1E.
+- May `--pull-window` lengthen the allowed extension? A last pull that's logged at month 11.8 counts
+  as month 12, which would allow 24 months, where the data allows 23.6. The ticket doesn't name the
+  cap, and none of its cases has an early last pull, so rule 3 is kept and the result is 23 months.
+  Retyping the months by hand gives 24.
+
+SPEC.md names no standard. Where it's silent, the program follows the method of ICH Q1E.
 
 ## Rules that must always hold
 1. The shelf life never runs past the point where a confidence bound first crosses the limit.
 2. The shelf life is rounded down to whole months, and loses no month that the evidence supports.
-3. The shelf life never exceeds the allowed extension beyond any lot's data.
+3. The shelf life never exceeds the allowed extension beyond any lot's data. With `--pull-window`,
+   that goes for the months as they were logged, and as they're counted.
 4. Lots share a slope, or a whole line, only when the tests allow it at my thresholds.
 5. When lots can't be pooled, the worst lot sets the result.
 6. A projected stretch is never drawn like a measured one. That goes for every line and bound.
@@ -16,6 +22,8 @@ None. SPEC.md names no standard. Where it's silent, the program follows the meth
 9. With `--scatter-alpha`, lots share a scatter only when the test allows it. A lot that stands alone
    has exactly the bound that it would have as the only lot in the file.
 10. The acceptance limit is 0, or from 1e-100 to 1e100 in size.
+11. With `--pull-window`, no measurement moves by more than the window, and none is lost or changes
+    its lot or its value. Without it, none moves, and neither the report nor the figure mentions it.
 
 ## Other rules
 - Columns may come in any order and case, and others are ignored. Commas, semicolons, tabs or bars
@@ -28,12 +36,18 @@ None. SPEC.md names no standard. Where it's silent, the program follows the meth
   made one. The case of a lot's name matters.
 - A month is from 0 to 1200, and is cut to four decimal places. A value or a limit is 0, or from
   1e-100 to 1e100 in size. The extension is at most 1200 months, and its factor is from 1 to 1000.
-- Each lot needs two different months, and some lot needs a third measurement. Values that lie
-  exactly on their lots' lines are refused, since a band of no width would claim certainty.
+- The pull window applies after that cut, so 6.00001 isn't counted as moved. Zeros after the window's
+  fourth decimal place are ignored, as in the extension.
+- Each lot needs two different months, after any pull window, and some lot needs a third measurement.
+  Values that lie exactly on their lots' lines are refused, since a band of no width would claim
+  certainty.
 - With `--scatter-alpha` and several lots, each lot needs a third measurement and some scatter about
   its own line. The first that lacks either is refused by name.
 - A single lot gets a result, with a caution. `--scatter-alpha` changes nothing for it.
 - The cap counts from the last month of the shortest record, even when the lots are pooled.
+- With `--pull-window`, that's its scheduled month, unless the shelf life would then break rule 3.
+  Only then does the cap count from the logged month, and its explanation names the lot that was
+  tested early.
 - Measurements outside the limit raise a caution, and don't cut the result short.
 - The tolerance factor k is right to six significant digits, for confidences up to 0.9999.
 - With `--coverage`, ten lots with 10,000 rows take at most three seconds, even if no bound crosses.
@@ -45,7 +59,8 @@ None. SPEC.md names no standard. Where it's silent, the program follows the meth
 - The month axis covers the data and the cap, and grows up to three times to show the first crossing.
   A later crossing is named at the plot's right edge.
 - The months before a line's first measurement are projected too. A pooled line counts as measured
-  from the earliest measurement of any lot to the latest.
+  from the earliest measurement of any lot to the latest. A pull window moves those ends along with
+  the markers, since the line is fitted to the scheduled months.
 - In both plots, lots that share exactly the same month are set side by side in the file's order,
   with their markers' centers within 10 pixels of it. At the left edge, they keep clear of the labels.
   That leaves room for three lots. More of them overlap in part.
