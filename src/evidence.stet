@@ -2,9 +2,10 @@
 import ./crossing { Limit, is_within, steps_per_month }
 import ./distributions
 import ./pooling { Decision, Levels }
+import ./pulls { Window }
 import ./scatter { ScatterTest }
 import ./shelf_life { Extension, ShelfLife, breaks_ties, estimate }
-import ./study { Lot, Study }
+import ./study { Age, Lot, Study }
 import ./tolerance { Coverage }
 import ./trend { Band, Confidence }
 
@@ -15,15 +16,18 @@ pub data Criteria {
   coverage: Coverage? = none,  // Without one, the bound is for the mean.
   levels: Levels,
   extension: Extension,
+  pull_window: Window? = none,  // Without one, every month is used as it was logged.
 }
 
 pub data Evidence {
-  study: Study,
+  study: Study,  // With each measurement at the month that it counts for.
+  moved: Int,    // How many the pull window moved.
   criteria: Criteria,
   scatter_test: ScatterTest?,
   decision: Decision,
   bands: List<Band>,  // One for each lot.
-  youngest: Size,     // The lot whose data ends first. The extension counts from there.
+  youngest: Size,     // The lot whose data ends first.
+  data_end: Age,      // Its last month, from which the extension counts.
   shelf_life: ShelfLife,
 }
 
@@ -41,27 +45,35 @@ pub fn Evidence.worst_lot(self) -> read Lot { @study.lots[@shelf_life.worst] }
 
 pub fn Evidence.youngest_lot(self) -> read Lot { @study.lots[@youngest] }
 
-pub fn analyze(study: Study, criteria: Criteria) -> Evidence {
+pub fn analyze(logged: Study, criteria: Criteria) -> Evidence {
+  spec scheduled = pulls.on_schedule(logged, criteria.pull_window)
+
   // Only a fit refuses a study, and pooling never rescues lots that couldn't be fitted apart.
-  spec tests_scatter = criteria.levels.scatter is not none and study.lots.size > 1
-  claim if trend.can_fit(study) and (not tests_scatter or scatter.can_fit_each(study)) { succeeds }
-  claim if succeeds { trend.fit(study, :separate) returns _ }
-  claim if succeeds and tests_scatter { scatter.can_fit_each(study) }
+  spec tests_scatter = criteria.levels.scatter is not none and scheduled.lots.size > 1
+  claim if trend.can_fit(scheduled) and (not tests_scatter or scatter.can_fit_each(scheduled)) {
+    succeeds
+  }
+
+  claim if succeeds { trend.fit(scheduled, :separate) returns _ }
+  claim if succeeds and tests_scatter { scatter.can_fit_each(scheduled) }
 
   claim if succeeds {
-    identical(result.study, study) and identical(result.criteria, criteria)
+    identical(result.study, scheduled) and identical(result.criteria, criteria)
   }
 
   // Each lot has a band, from the model that the tests of this study allow.
   claim if succeeds {
-    result.decision.is_about(study) and result.decision.follows(criteria.levels)
+    result.decision.is_about(scheduled) and result.decision.follows(criteria.levels)
   }
 
-  claim if succeeds { (result.decision is :single_lot) == (study.lots.size == 1) }
+  claim if succeeds {
+    (result.decision is :single_lot) == (scheduled.lots.size == 1)
+  }
+
   claim if succeeds and result.decision is not :alone {
     identical(
       result.bands,
-      trend.fit(study, result.decision.model()).bands(criteria.confidence, criteria.coverage),
+      trend.fit(scheduled, result.decision.model()).bands(criteria.confidence, criteria.coverage),
     )
   }
 
@@ -70,14 +82,14 @@ pub fn analyze(study: Study, criteria: Criteria) -> Evidence {
     result.scatter_test is none and result.decision is not :alone
   }
 
-  claim if succeeds and criteria.levels.scatter is some(level) and study.lots.size > 1 {
+  claim if succeeds and criteria.levels.scatter is some(level) and scheduled.lots.size > 1 {
     result.scatter_test is some(test)
-      and identical(test, scatter.bartlett(study, level))
+      and identical(test, scatter.bartlett(scheduled, level))
       and (result.decision is not :alone) == (test.p > level)
   }
 
   claim if succeeds and result.decision is :alone {
-    every i, lot in study.lots {
+    every i, lot in scheduled.lots {
       identical(
         result.bands[i],
         trend.fit(lot.alone(), :separate).bands(criteria.confidence, criteria.coverage)[0],
@@ -85,7 +97,7 @@ pub fn analyze(study: Study, criteria: Criteria) -> Evidence {
     }
   }
 
-  claim if succeeds { result.bands.size == study.lots.size }
+  claim if succeeds { result.bands.size == scheduled.lots.size }
 
   // A coverage adds a tolerance bound to every band, and leaves its edges as they are.
   claim if succeeds {
@@ -94,18 +106,24 @@ pub fn analyze(study: Study, criteria: Criteria) -> Evidence {
 
   claim if succeeds {
     every i, band in result.bands {
-      has_edges_of(band, study, result.decision, i, criteria.confidence)
+      has_edges_of(band, scheduled, result.decision, i, criteria.confidence)
     }
   }
 
   // The shelf life is the most whole months that every lot supports.
   claim if succeeds { result.shelf_life.months >= 0 }
   claim if succeeds {
-    is_supported(result.shelf_life.months, study, result.bands, criteria)
+    is_supported(result.shelf_life.months, scheduled, result.bands, criteria)
   }
 
   claim if succeeds {
-    not is_supported(result.shelf_life.months + 1, study, result.bands, criteria)
+    not is_supported(result.shelf_life.months + 1, scheduled, result.bands, criteria)
+      or not is_allowed(result.shelf_life.months + 1, logged, criteria.extension)
+  }
+
+  // However the months are counted, it's within the extension beyond the ages that were logged.
+  claim if succeeds {
+    is_allowed(result.shelf_life.months, logged, criteria.extension)
   }
 
   // No lot crosses before the one that's called the worst.
@@ -123,7 +141,7 @@ pub fn analyze(study: Study, criteria: Criteria) -> Evidence {
 
   // That's the lot whose name the sentences are given.
   claim if succeeds {
-    result.worst_lot().name == study.lots[result.shelf_life.worst].name
+    result.worst_lot().name == scheduled.lots[result.shelf_life.worst].name
   }
 
   // Each lot's crossing is that of its own band.
@@ -136,17 +154,27 @@ pub fn analyze(study: Study, criteria: Criteria) -> Evidence {
   }
 
   // No lot's data ends before that of the one that's called the youngest, and the cap counts from
-  // it.
+  // it. The logged months are used for that only if the scheduled ones would allow too much.
   claim if succeeds {
-    every lot in study.lots { result.youngest_lot().span().last <= lot.span().last }
+    longer = result.shelf_life.months + 1
+    ends_first(
+      if is_supported(longer, scheduled, result.bands, criteria) { logged } else { scheduled },
+      result.youngest,
+      result.data_end,
+    )
   }
 
   claim if succeeds {
-    criteria.extension.ends_at(result.shelf_life.cap, result.youngest_lot().span().last)
+    result.youngest_lot().name == logged.lots[result.youngest].name
+  }
+
+  claim if succeeds {
+    criteria.extension.ends_at(result.shelf_life.cap, result.data_end)
   }
 
   claim if succeeds { result.shelf_life.names_its_reason() }
 
+  study = pulls.on_schedule(logged, criteria.pull_window)
   scatter_test: ScatterTest? = if criteria.levels.scatter is some(level) and study.lots.size > 1 {
     scatter.bartlett(study, level)
   } else {
@@ -160,10 +188,35 @@ pub fn analyze(study: Study, criteria: Criteria) -> Evidence {
     trend.fit(study, decision.model()).bands(criteria.confidence, criteria.coverage)
   }
 
+  var (youngest, data_end) = first_to_end(study)
+  var life = estimate(bands, criteria.limit, data_end, criteria.extension)
+
+  // A last pull that was tested early mustn't gain a month of extension from being moved.
+  (youngest_logged, logged_end) = first_to_end(logged)
+  if life.cut_short(logged_end, criteria.extension) is some(shorter) {
+    life = shorter
+    youngest = youngest_logged
+    data_end = logged_end
+  }
+
+  moved = pulls.count_moved(logged, criteria.pull_window)
+  Evidence {
+    study,
+    moved,
+    criteria,
+    scatter_test,
+    decision,
+    bands,
+    youngest,
+    data_end,
+    shelf_life: life,
+  }
+}
+
+// The lot whose data ends first, and its last month.
+fn first_to_end(study: Study) -> (Size, Age) {
   youngest = study.lots.find_min_by(lot => lot.span().last) else panic("a study has a lot")
-  data_end = study.lots[youngest].span().last
-  life = estimate(bands, criteria.limit, data_end, criteria.extension)
-  Evidence { study, criteria, scatter_test, decision, bands, youngest, shelf_life: life }
+  (youngest, study.lots[youngest].span().last)
 }
 
 spec fn has_edges_of(
@@ -182,9 +235,17 @@ spec fn has_edges_of(
     )
 }
 
+spec fn ends_first(study: Study, youngest: Size, end: Age) -> Bool {
+  study.lots[youngest].span().last == end and (every lot in study.lots { end <= lot.span().last })
+}
+
+spec fn is_allowed(months: Int, study: Study, extension: Extension) -> Bool {
+  every lot in study.lots { extension.allows(months, lot.span().last) }
+}
+
 // A shelf life of 0 promises nothing, so it needs no bound to be within the limit.
 spec fn is_supported(months: Int, study: Study, bands: [Band], criteria: Criteria) -> Bool {
-  (every lot in study.lots { criteria.extension.allows(months, lot.span().last) })
+  is_allowed(months, study, criteria.extension)
     and (months == 0 or every band in bands {
       every step in 0..=months * steps_per_month { is_within(band, criteria.limit, step) }
     })
@@ -208,7 +269,7 @@ pub proof fn coverage_never_lengthens(study: Study, criteria: Criteria) {
       mean_supports_as_much(
         found.shelf_life.months,
         for_mean.shelf_life.months + 1,
-        study,
+        found.study,
         found.bands,
         for_mean.bands,
         criteria,

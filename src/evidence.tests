@@ -2,7 +2,7 @@ import random
 import ./crossing { Side, month_at }
 import ./distributions
 import ./samples { Level, Plan, at_least, study_of, testing_scatter }
-import ./study { Measurement }
+import ./study { Measurement, Months }
 import ./textbook { Regression, regress }
 
 fn differs(simpler: Regression, fuller: Regression) -> Bool {
@@ -155,4 +155,60 @@ test "at 90% confidence, one study in ten overstates how long 95% of the package
   }
 
   expect 72 <= overstated <= 128  // That's 100, give or take three standard deviations.
+}
+
+test "with a pull window, the analysis is that of the months as they'd be retyped" (
+  plan: Plan,
+  least: Level,
+  has_options: Bool,
+) {
+  // Each pull that was due at a whole month is logged up to a quarter of a month from it.
+  retyped = plan.study()
+  var rng = random.new(plan.seed), logged = copy retyped, moved = 0
+  for edit lot in logged.lots {
+    for edit taken in lot.measurements {
+      offset = Months.units(1250 * (rng.below(5) - 2))
+      if taken.month.units % 10_000 == 0 and offset != 0 and taken.month + offset >= 0 {
+        taken.month += offset
+        moved += 1
+      }
+    }
+  }
+
+  var criteria = at_least(5.0 + F64(least))
+  if has_options {
+    criteria = testing_scatter(Criteria { ..criteria, coverage: 0.9 })
+  }
+
+  expected = analyze(retyped, criteria)
+  found = analyze(logged, Criteria { ..criteria, pull_window: 0.25 })
+  expect found.study == retyped and found.moved == moved
+  expect found.scatter_test == expected.scatter_test and found.decision == expected.decision
+  expect found.bands == expected.bands
+
+  // Only the extension still looks at the logged months.
+  var months = expected.shelf_life.months
+  for lot in logged.lots {
+    last = F64(lot.span().last)
+    while F64(months) > min(last + 12.0, last * 2.0) { months -= 1 }
+  }
+
+  expect found.shelf_life.months == months
+  if months == expected.shelf_life.months { expect found.shelf_life == expected.shelf_life }
+}
+
+test "a pull window gains no month of extension from a last pull that was early or late" {
+  (last, extension, cap) = each(
+    ("11.8", Extension { months: 12, factor: 2 }, "23.6"),
+    ("11.9999", Extension { months: 12, factor: 1000 }, "23.9999"),
+    ("11.8", Extension { months: 0, factor: 2 }, "11.8"),
+    ("11.8", Extension { months: 1200, factor: 10 }, "118"),
+    ("12.2", Extension { months: 1200, factor: 10 }, "120"),
+    // The early pull costs no whole month here, so the cap counts from month 12.
+    ("11.8", Extension { months: 12.5, factor: 1000 }, "24.5"),
+  )
+  study = study_of("A,0,10 A,0,10.2 A,12,11 A,12,11.2 B,0,10 B,0,10.2 B,{last},11 B,{last},11.2")
+  found = analyze(study, Criteria { ..at_least(1.0), extension, pull_window: 0.25 })
+  expect "{F64(found.shelf_life.cap)}" == cap
+  expect found.shelf_life.months == found.shelf_life.cap.to_int(:floor)
 }

@@ -42,6 +42,14 @@ pub data ShelfLife {
 
 pub fn ShelfLife.first_crossing(self) -> Crossing { @crossings[@worst] }
 
+// The shelf life that's left if the data really ends sooner, or none if that costs no whole month.
+pub fn ShelfLife.cut_short(self, data_end: Age, extension: Extension) -> ShelfLife? {
+  cap = extension.cap(data_end)
+  allowed = cap.to_int(:floor)
+  if @months <= allowed { return none }
+  ShelfLife { ..self, months: allowed, limited_by: :extension, cap }
+}
+
 pub spec fn ShelfLife.has_crossings_of(self, bands: [Band], limit: Limit) -> Bool {
   @crossings.size == bands.size
     and @worst < bands.size

@@ -157,13 +157,19 @@ fn placing(evidence: Evidence, step: Step) -> Text {
 
 fn cap_finding(evidence: Evidence) -> Finding {
   lot = evidence.youngest_lot()
-  end = lot.span().last
+  end = evidence.data_end
   ends_together = evidence.study.lots.all(other => other.span().last == end)
   subject = if ends_together { "The data" } else { "The shortest record, for lot {lot.name}," }
+  ending = if end < lot.span().last {
+    "The last pull of lot {lot.name} was tested early, at month {F64(end)}."
+  } else {
+    "{subject} ends at month {F64(end)}."
+  }
+
   extension = evidence.criteria.extension
   Finding {
     summary: cap_summary(evidence),
-    detail: "{subject} ends at month {F64(end)}. The shelf life may go at most "
+    detail: "{ending} The shelf life may go at most "
       + "{numerals.months(extension.months)} beyond that, and be at most "
       + "{F64(extension.factor)} times as long.",
   }
