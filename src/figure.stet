@@ -16,7 +16,7 @@ const right = 1050.0
 
 pub fn render(evidence: Evidence, labels: Labels) -> Text {
   months = trend_plot.month_axis(evidence, left, right)
-  page = svg.stack([
+  var blocks: List<Block> = [
     svg.gap(30.0),
     header(evidence, labels.title),
     svg.gap(12.0),
@@ -29,9 +29,12 @@ pub fn render(evidence: Evidence, labels: Labels) -> Text {
     svg.gap(14.0),
     lot_table(evidence),
     svg.gap(4.0),
-    full_width(wording.scatter_note(evidence, labels.unit), Font { size: 12.0, color: svg.muted }),
-    svg.gap(30.0),
-  ])
+  ]
+  for note in wording.footnotes(evidence, labels.unit) {
+    blocks.push(full_width(note, Font { size: 12.0, color: svg.muted }))
+  }
+
+  page = svg.stack(blocks + [svg.gap(30.0)])
   svg.document("{labels.title}. {wording.headline(evidence)}", page_width, page)
 }
 

@@ -51,6 +51,19 @@ test "lots that share a month stand side by side, within 10 pixels of it" {
   }
 }
 
+test "a pull window gives the figure of the retyped months, with one more line at its foot" {
+  logged = study_of("A,0.1,9 A,0,11 A,3.9,7 A,8,3 B,0,10 B,0,12 B,4.2,8 B,6.5,4 B,7.8,6")
+  retyped = study_of("A,0,9 A,0,11 A,4,7 A,8,3 B,0,10 B,0,12 B,4,8 B,6.5,4 B,8,6")
+  criteria = each(at_least(5.0), testing_scatter(Criteria { ..at_least(1.0), coverage: 0.9 }, 0.99))
+  var shown = page_of(analyze(logged, Criteria { ..criteria, pull_window: 0.2 })).elements
+  note = shown.pop() else panic("the page has elements")
+  expect note.words == "The pull window of 0.2 months moved 4 measurements."
+  expect note.points[0].y > shown[shown.size - 1].points[0].y + 12.0
+
+  // The first three elements are the page, its title and its background, and the page is taller.
+  expect shown[3..] == page_of(analyze(retyped, criteria)).elements[3..]
+}
+
 test "a line is solid where it was measured, and dashed everywhere else" (plan: Plan) {
   found = analyze(plan.study(), at_least(8.5))
   page = page_of(found)

@@ -7,6 +7,7 @@ import ./crossing { Limit, Side }
 import ./evidence { Criteria, Evidence, analyze }
 import ./figure { Labels }
 import ./pooling { Alpha, Levels }
+import ./pulls { Window }
 import ./report
 import ./shelf_life { Extension, Factor }
 import ./study { Age, Study, is_in_range, parse_value }
@@ -38,6 +39,7 @@ data Options {
   intercept_alpha: Alpha = 0.25,        // and then a whole line if p is above this
   max_extension: Age = 12,              // the most months allowed beyond the data
   max_factor: Factor = 2,               // the longest shelf life, as a multiple of the data
+  pull_window: Window?,                 // if given, a month within N of a whole one becomes it
   unit: Text?,                          // of the values and the limit
   quantity: Text = "Seal strength",     // what was measured
   title: Text = "Shelf life evidence",  // the figure's title
@@ -55,6 +57,7 @@ fn Options.criteria(self) -> Criteria {
     coverage: @coverage,
     levels: Levels { scatter: @scatter_alpha, slope: @slope_alpha, intercept: @intercept_alpha },
     extension: Extension { months: @max_extension, factor: @max_factor },
+    pull_window: @pull_window,
   }
 }
 

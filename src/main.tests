@@ -40,6 +40,12 @@ test "the owner's cases, word for word" with scenarios {
     ("noisy_lot", "--limit 1.5 --scatter-alpha 0.05"),
     ("noisy_upper", "--limit 5 --side upper --coverage 0.99 --scatter-alpha 0.05"),
     ("equal_scatter", "--limit 1.5 --coverage 0.9 --scatter-alpha 0.05"),
+    ("pulls_moved", "--limit 1.5 --pull-window 0.25 --unit 'N/15 mm'"),
+    ("pulls_as_logged", "--limit 1.5 --unit 'N/15 mm'"),
+    ("pulls_alone", "--limit 1.8 --coverage 0.9 --scatter-alpha 0.05 --pull-window 0.2"),
+    ("pulls_edge", "--limit 5 --side upper --pull-window 0.25"),
+    ("pulls_capped", "--limit 1.5 --pull-window 0.1"),
+    ("pulls_unmoved", "--limit 2 --pull-window 0.4999"),
   )
   with_examples(() => {
     expect run_command("- {options} -o plot.svg", input: case_file("{name}.csv"))
@@ -56,6 +62,36 @@ test "a coverage is above 0.5 and at most 0.9999" with scenarios {
     for share in ["0.5000001", "0.9999"] {
       expect run_command("pooled --limit 1.5 --coverage {share}").exit_code == 0
     }
+  })
+}
+
+test "a pull window is above 0 and below 0.5, with at most four decimal places" with scenarios {
+  with_examples(() => {
+    for window in ["0", "0.5", "-0.1", "1", "0.00001", "0.25001", "0.49999", "nan", "week"] {
+      refused = run_command("pooled --limit 1.5 --pull-window {window}")
+      expect refused is CommandResult { exit_code: 2, stdout: "", .. }
+      expect refused.stderr.contains("--pull-window")
+    }
+
+    for window in ["0.0001", "0.4999"] {
+      expect run_command("pooled --limit 1.5 --pull-window {window} -o plot.svg").stdout
+        .ends_with("\nThe pull window of {window} months moved 0 measurements.\n")
+    }
+  })
+}
+
+test "a lot that the pull window leaves with one month is refused by name" with scenarios {
+  input = "lot,month,value\nA-2401,0,3.13\nA-2401,6,3.02\nA-2401,12,2.77\n"
+    + "B-2412,5.9,2.81\nB-2412,6,2.77\nB-2412,6.1,2.88\n"
+  command = "- --limit 1.5 -o plot.svg {each("", "--scatter-alpha 0.05")}"
+  with_examples(() => {
+    expect run_command("{command} --pull-window 0.25", input: input) == CommandResult {
+      exit_code: 1,
+      stderr: "shelf-life: lot B-2412 was measured at only one month, so it has no trend\n",
+    }
+
+    expect run_command("{command} --pull-window 0.5", input: input).exit_code == 2
+    expect run_command(command, input: input).exit_code == 0
   })
 }
 

@@ -20,7 +20,8 @@ pub fn render(evidence: Evidence, unit: Str?) -> Text {
   rows = lot_table(evidence)
   lots =
     unicode.format_table(rows, [unicode.Align.left] + rows[0][1..].map(_ => unicode.Align.right))
-  "{text}\n{lots}\n{paragraph(wording.scatter_note(evidence, unit))}"
+  notes = wording.footnotes(evidence, unit).map(note => paragraph(note))
+  "{text}\n{lots}\n{notes.join("")}"
 }
 
 // A row of headings, and then a row for each lot.

@@ -201,7 +201,18 @@ pub fn cautions(evidence: Evidence) -> List<Text> {
   found
 }
 
-pub fn scatter_note(evidence: Evidence, unit: Str?) -> Text {
+// The paragraphs under the table.
+pub fn footnotes(evidence: Evidence, unit: Str?) -> List<Text> {
+  var notes: List<Text> = [scatter_note(evidence, unit)]
+  if evidence.criteria.pull_window is some(window) {
+    moved = evidence.moved.with_noun("measurement", "measurements")
+    notes.push("The pull window of {numerals.months(window)} moved {moved}.")
+  }
+
+  notes
+}
+
+fn scatter_note(evidence: Evidence, unit: Str?) -> Text {
   if evidence.decision is :alone {
     return "Least-squares lines. Each lot's bands use its own residual standard deviation, with "
       + "two fewer degrees of freedom than it has points."
