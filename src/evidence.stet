@@ -48,32 +48,90 @@ pub fn Evidence.youngest_lot(self) -> read Lot { @study.lots[@youngest] }
 pub fn analyze(logged: Study, criteria: Criteria) -> Evidence {
   spec scheduled = pulls.on_schedule(logged, criteria.pull_window)
 
-  // Only a fit refuses a study, and pooling never rescues lots that couldn't be fitted apart.
-  spec tests_scatter = criteria.levels.scatter is not none and scheduled.lots.size > 1
-  claim if trend.can_fit(scheduled) and (not tests_scatter or scatter.can_fit_each(scheduled)) {
-    succeeds
+  // It's what the scheduled months would give if they were typed in, held to the logged ones.
+  claim if evaluate(scheduled, criteria) returns retyped {
+    succeeds and result.is_held_to(logged, retyped)
+  } else {
+    fails
   }
 
-  claim if succeeds { trend.fit(scheduled, :separate) returns _ }
-  claim if succeeds and tests_scatter { scatter.can_fit_each(scheduled) }
+  claim if criteria.pull_window is none and evaluate(logged, criteria) returns as_logged {
+    succeeds and identical(result, as_logged)
+  }
+
+  // The shelf life is the most whole months that every lot supports, however its months are
+  // counted.
+  claim if succeeds {
+    result.shelf_life.months >= 0 and result.shelf_life.names_its_reason()
+  }
 
   claim if succeeds {
-    identical(result.study, scheduled) and identical(result.criteria, criteria)
+    is_supported(result.shelf_life.months, scheduled, result.bands, criteria)
+      and is_allowed(result.shelf_life.months, logged, criteria.extension)
+  }
+
+  claim if succeeds {
+    not is_supported(result.shelf_life.months + 1, scheduled, result.bands, criteria)
+      or not is_allowed(result.shelf_life.months + 1, logged, criteria.extension)
+  }
+
+  var found = evaluate(pulls.on_schedule(logged, criteria.pull_window), criteria)
+  found.moved = pulls.count_moved(logged, criteria.pull_window)
+
+  // A last pull that was tested early mustn't gain a month of extension from being moved.
+  (youngest, data_end) = first_to_end(logged)
+  shorter = found.shelf_life.cut_short(data_end, criteria.extension) else return found
+  Evidence { ..found, youngest, data_end, shelf_life: shorter }
+}
+
+// The logged months set the cap only if the scheduled ones would allow too much. Nothing else
+// differs.
+spec fn Evidence.is_held_to(self, logged: Study, retyped: Evidence) -> Bool {
+  extension = retyped.criteria.extension
+  if is_allowed(retyped.shelf_life.months, logged, extension) {
+    return identical(self, Evidence { ..retyped, moved: @moved })
+  }
+
+  life = ShelfLife {
+    ..retyped.shelf_life,
+    months: @shelf_life.months,
+    limited_by: :extension,
+    cap: @shelf_life.cap,
+  }
+
+  identical(self, Evidence {
+    ..retyped,
+    moved: @moved,
+    youngest: @youngest,
+    data_end: @data_end,
+    shelf_life: life,
+  })
+    and ends_first(logged, @youngest, @data_end)
+    and extension.ends_at(life.cap, @data_end)
+}
+
+// Takes every month as it's given.
+fn evaluate(study: Study, criteria: Criteria) -> Evidence {
+  // Only a fit refuses a study, and pooling never rescues lots that couldn't be fitted apart.
+  spec tests_scatter = criteria.levels.scatter is not none and study.lots.size > 1
+  claim if trend.can_fit(study) and (not tests_scatter or scatter.can_fit_each(study)) { succeeds }
+  claim if succeeds { trend.fit(study, :separate) returns _ }
+  claim if succeeds and tests_scatter { scatter.can_fit_each(study) }
+
+  claim if succeeds {
+    identical(result.study, study) and identical(result.criteria, criteria)
   }
 
   // Each lot has a band, from the model that the tests of this study allow.
   claim if succeeds {
-    result.decision.is_about(scheduled) and result.decision.follows(criteria.levels)
+    result.decision.is_about(study) and result.decision.follows(criteria.levels)
   }
 
-  claim if succeeds {
-    (result.decision is :single_lot) == (scheduled.lots.size == 1)
-  }
-
+  claim if succeeds { (result.decision is :single_lot) == (study.lots.size == 1) }
   claim if succeeds and result.decision is not :alone {
     identical(
       result.bands,
-      trend.fit(scheduled, result.decision.model()).bands(criteria.confidence, criteria.coverage),
+      trend.fit(study, result.decision.model()).bands(criteria.confidence, criteria.coverage),
     )
   }
 
@@ -82,14 +140,14 @@ pub fn analyze(logged: Study, criteria: Criteria) -> Evidence {
     result.scatter_test is none and result.decision is not :alone
   }
 
-  claim if succeeds and criteria.levels.scatter is some(level) and scheduled.lots.size > 1 {
+  claim if succeeds and criteria.levels.scatter is some(level) and study.lots.size > 1 {
     result.scatter_test is some(test)
-      and identical(test, scatter.bartlett(scheduled, level))
+      and identical(test, scatter.bartlett(study, level))
       and (result.decision is not :alone) == (test.p > level)
   }
 
   claim if succeeds and result.decision is :alone {
-    every i, lot in scheduled.lots {
+    every i, lot in study.lots {
       identical(
         result.bands[i],
         trend.fit(lot.alone(), :separate).bands(criteria.confidence, criteria.coverage)[0],
@@ -97,7 +155,7 @@ pub fn analyze(logged: Study, criteria: Criteria) -> Evidence {
     }
   }
 
-  claim if succeeds { result.bands.size == scheduled.lots.size }
+  claim if succeeds { result.bands.size == study.lots.size }
 
   // A coverage adds a tolerance bound to every band, and leaves its edges as they are.
   claim if succeeds {
@@ -106,24 +164,18 @@ pub fn analyze(logged: Study, criteria: Criteria) -> Evidence {
 
   claim if succeeds {
     every i, band in result.bands {
-      has_edges_of(band, scheduled, result.decision, i, criteria.confidence)
+      has_edges_of(band, study, result.decision, i, criteria.confidence)
     }
   }
 
   // The shelf life is the most whole months that every lot supports.
   claim if succeeds { result.shelf_life.months >= 0 }
   claim if succeeds {
-    is_supported(result.shelf_life.months, scheduled, result.bands, criteria)
+    is_supported(result.shelf_life.months, study, result.bands, criteria)
   }
 
   claim if succeeds {
-    not is_supported(result.shelf_life.months + 1, scheduled, result.bands, criteria)
-      or not is_allowed(result.shelf_life.months + 1, logged, criteria.extension)
-  }
-
-  // However the months are counted, it's within the extension beyond the ages that were logged.
-  claim if succeeds {
-    is_allowed(result.shelf_life.months, logged, criteria.extension)
+    not is_supported(result.shelf_life.months + 1, study, result.bands, criteria)
   }
 
   // No lot crosses before the one that's called the worst.
@@ -141,7 +193,7 @@ pub fn analyze(logged: Study, criteria: Criteria) -> Evidence {
 
   // That's the lot whose name the sentences are given.
   claim if succeeds {
-    result.worst_lot().name == scheduled.lots[result.shelf_life.worst].name
+    result.worst_lot().name == study.lots[result.shelf_life.worst].name
   }
 
   // Each lot's crossing is that of its own band.
@@ -154,27 +206,21 @@ pub fn analyze(logged: Study, criteria: Criteria) -> Evidence {
   }
 
   // No lot's data ends before that of the one that's called the youngest, and the cap counts from
-  // it. The logged months are used for that only if the scheduled ones would allow too much.
+  // it.
   claim if succeeds {
-    longer = result.shelf_life.months + 1
-    ends_first(
-      if is_supported(longer, scheduled, result.bands, criteria) { logged } else { scheduled },
-      result.youngest,
-      result.data_end,
-    )
+    every lot in study.lots { result.youngest_lot().span().last <= lot.span().last }
   }
 
   claim if succeeds {
-    result.youngest_lot().name == logged.lots[result.youngest].name
+    result.data_end == result.youngest_lot().span().last and result.moved == 0
   }
 
   claim if succeeds {
-    criteria.extension.ends_at(result.shelf_life.cap, result.data_end)
+    criteria.extension.ends_at(result.shelf_life.cap, result.youngest_lot().span().last)
   }
 
   claim if succeeds { result.shelf_life.names_its_reason() }
 
-  study = pulls.on_schedule(logged, criteria.pull_window)
   scatter_test: ScatterTest? = if criteria.levels.scatter is some(level) and study.lots.size > 1 {
     scatter.bartlett(study, level)
   } else {
@@ -183,26 +229,16 @@ pub fn analyze(logged: Study, criteria: Criteria) -> Evidence {
 
   decision = pooling.decide(study, criteria.levels, scatter_test)
   bands = if decision is :alone {
-    study.lots.map(lot => scatter.own_fit(lot).bands(criteria.confidence, criteria.coverage)[0])
+    own_bands(study, criteria)
   } else {
     trend.fit(study, decision.model()).bands(criteria.confidence, criteria.coverage)
   }
 
-  var (youngest, data_end) = first_to_end(study)
-  var life = estimate(bands, criteria.limit, data_end, criteria.extension)
-
-  // A last pull that was tested early mustn't gain a month of extension from being moved.
-  (youngest_logged, logged_end) = first_to_end(logged)
-  if life.cut_short(logged_end, criteria.extension) is some(shorter) {
-    life = shorter
-    youngest = youngest_logged
-    data_end = logged_end
-  }
-
-  moved = pulls.count_moved(logged, criteria.pull_window)
+  (youngest, data_end) = first_to_end(study)
+  life = estimate(bands, criteria.limit, data_end, criteria.extension)
   Evidence {
     study,
-    moved,
+    moved: 0,
     criteria,
     scatter_test,
     decision,
@@ -213,8 +249,32 @@ pub fn analyze(logged: Study, criteria: Criteria) -> Evidence {
   }
 }
 
+fn own_bands(study: Study, criteria: Criteria) -> List<Band> {
+  claim succeeds == scatter.can_fit_each(study)
+  claim if succeeds { result.size == study.lots.size }
+  claim if succeeds {
+    every i, lot in study.lots {
+      identical(
+        result[i],
+        trend.fit(lot.alone(), :separate).bands(criteria.confidence, criteria.coverage)[0],
+      )
+    }
+  }
+
+  claim if succeeds {
+    every i, band in result {
+      has_edges_of(band, study, :alone, i, criteria.confidence)
+        and (band.factors is none) == (criteria.coverage is none)
+    }
+  }
+
+  study.lots.map(lot => scatter.own_fit(lot).bands(criteria.confidence, criteria.coverage)[0])
+}
+
 // The lot whose data ends first, and its last month.
 fn first_to_end(study: Study) -> (Size, Age) {
+  claim ends_first(study, result.0, result.1)
+
   youngest = study.lots.find_min_by(lot => lot.span().last) else panic("a study has a lot")
   (youngest, study.lots[youngest].span().last)
 }
@@ -236,7 +296,9 @@ spec fn has_edges_of(
 }
 
 spec fn ends_first(study: Study, youngest: Size, end: Age) -> Bool {
-  study.lots[youngest].span().last == end and (every lot in study.lots { end <= lot.span().last })
+  youngest < study.lots.size
+    and study.lots[youngest].span().last == end
+    and (every lot in study.lots { end <= lot.span().last })
 }
 
 spec fn is_allowed(months: Int, study: Study, extension: Extension) -> Bool {
