@@ -32,7 +32,16 @@ A point is always a decimal point, whatever separates the columns: `1.100` is 1.
 | `--intercept-alpha` | 0.25 | They then share a whole line if that test's p is above this |
 | `--max-extension` | 12 | The most months allowed beyond the data |
 | `--max-factor` | 2 | The longest shelf life, as a multiple of the data. The tighter of these two applies |
+| `--pull-window` | | A measurement this close to a whole month counts as taken at it. In months, above 0 and below 0.5, with at most four decimal places |
 | `--title`, `--quantity`, `--unit` | | Labels |
+
+With `--pull-window 0.25`, months 5.9 and 6.25 both count as month 6, and 6.2501 stays as it is. The
+fits, the tests, the cautions, the table and both plots use those months, and a last line under the
+table says how many measurements moved. A lot that's left with only one month is refused.
+
+The window never takes a shelf life past the extension that the logged ages allow. If a lot's last
+pull was tested at month 11.8, the default extension allows 23 months and not 24, and the report says
+why.
 
 It exits with 0 when it has a result, even if that's no shelf life, with 1 for data that it refuses,
 2 for a wrong command or an unreadable file, and 3 if it can't write.
@@ -58,13 +67,24 @@ It exits with 0 when it has a result, even if that's no shelf life, with 1 for d
 The proofs take the statistical formulas as given. They show which fits are compared and used, and
 that the right result is drawn from them.
 
+Proved, about the pull window:
+- A month that's within the window of a whole month, edge included, becomes that month. No other
+  month moves, and none moves by more than the window.
+- No measurement is lost, or changes its lot or its value. Without a window, none changes at all.
+- The analysis is the one that the scheduled months would get if they were typed in, refusals
+  included, unless its shelf life would pass the extension beyond the logged months. Then only the
+  cap, the shelf life and their reasons differ. Below, months are the scheduled ones unless it says
+  otherwise.
+
 Proved, for every study that gets a result:
-- The shelf life is within the allowed extension beyond every lot's last measurement.
+- The shelf life is within the allowed extension beyond every lot's last measurement, both as it was
+  logged and as it's counted.
 - Unless it's 0, every lot's computed bound is within the limit at each hundredth of a month in it.
   With a coverage, that goes for its tolerance bound and for its bound for the mean.
 - One more month would break one of those two rules, and the result records which. If it would break
   both, that's the bound.
 - The cap is the tighter of the extension's two limits, counted from the lot whose data ends first.
+  It goes by the logged months only if the scheduled ones would allow too long a shelf life.
 - Each lot's crossing is where its own bound first leaves the limit, within 200 years.
 - No lot's bound crosses at an earlier hundredth than that of the lot that's picked as the worst. Of
   those that tie, none is further outside the limit, provided that the bounds are numbers.
@@ -118,5 +138,7 @@ Only tested:
   also check that the worst bound passes through the crossing's ring, that tolerance bounds are
   dashed where they're projected, and that lots which share a month stand side by side.
 - The sentences and the table, including that they print the right part of the result.
+- The count of measurements that the pull window moved, and that the report and the figure say nothing
+  of a window unless there is one.
 - Reading the CSV, including that no row is lost, and turning the options into thresholds.
 - The messages and exit codes, including which lot a refusal names, and saving the file.
