@@ -65,16 +65,19 @@ It exits with 0 when it has a result, even if that's no shelf life, with 1 for d
 ## What's proved, and what's only tested
 
 The proofs take the statistical formulas as given. They show which fits are compared and used, and
-that the right result is drawn from them.
+that the right result is drawn from them. They start from the measurements and thresholds as they were
+read, and end at the result. Reading the file and the options is only tested, and so is printing or
+drawing the result. [REVIEWS.md](REVIEWS.md) lists the bugs that have been found there.
 
 Proved, about the pull window:
 - A month that's within the window of a whole month, edge included, becomes that month. No other
   month moves, and none moves by more than the window.
 - No measurement is lost, or changes its lot or its value. Without a window, none changes at all.
-- The analysis is the one that the scheduled months would get if they were typed in, refusals
-  included, unless its shelf life would pass the extension beyond the logged months. Then only the
-  cap, the shelf life and their reasons differ. Below, months are the scheduled ones unless it says
-  otherwise.
+- A study gets the same result as if you had retyped its months, and is refused in the same cases.
+  The one exception is a shelf life that would pass the extension beyond the logged months. Then the
+  cap and the shelf life are cut short, and the lines and bounds stay the same.
+
+Below, months are the scheduled ones unless they're called logged.
 
 Proved, for every study that gets a result:
 - The shelf life is within the allowed extension beyond every lot's last measurement, both as it was
@@ -98,25 +101,27 @@ Proved, for every study that gets a result:
 - Parallel lots have one slope and keep their own means. Pooled lots have one line, fitted to every
   measurement. Separate lots each have the line that they'd have alone.
 - Each lot's band is around its own line, and uses the given confidence, and the chosen fit's scatter
-  and degrees of freedom. So does its tolerance bound, with the given coverage.
+  and degrees of freedom. Its tolerance bound is handed those and the given coverage. That its factor
+  k is the right one for them is only tested.
 - A line's measured months run from its lot's first measurement to its last, or over those of all the
   lots if they're pooled.
-- The stretches cover the months from 0 to a given end, with no gap or overlap. One that's classed as
-  measured lies within the measured months, and one that's classed as projected lies outside them.
-  The two classes have different dashes, and the projected one has a paler shade.
+- Dividing a line into stretches leaves no gap or overlap. A measured stretch lies within the measured
+  months, and a projected one outside them. The projected style has different dashes and a paler
+  shade. That the figure draws each stretch in its style is only tested.
 - The figure and the report are handed the analysis of the study that was read.
 
 Proved, about refusals:
 - A limit that reaches the analysis is 0, or from 1e-100 to 1e100 in size. That one which is too small
   for a float, such as 1e-400, is refused and not read as 0 is only tested.
-- The analysis refuses a study only if one of its three fits does, or a lot's own fit when scatter is
-  tested. It always does if the separate fit or one of those lots' fits does. A fit refuses exactly
-  when a lot has only one month, no measurement is left to estimate the scatter from, or the computed
-  scatter is no more than rounding noise.
+- A study is refused if a lot has only one month, if no lot has a third measurement, or if the computed
+  scatter about the lots' own lines is no more than rounding noise. When scatter is tested, each lot
+  must pass those checks by itself. The analysis refuses nothing else, except parallel or pooled lines
+  that leave as little scatter.
 - Refused data never reaches the step that saves or prints the figure, and a run fails if that step
   does.
-- Nothing is saved until the check against overwriting a study has passed. That the check recognizes
-  a study is only tested.
+- Nothing is saved until the check against overwriting a study has passed. That the check looks at the
+  right file and recognizes a study is only tested. It misses a study in UTF-16, or one whose lines end
+  in a bare carriage return.
 
 It isn't proved that a run finishes without a panic. Some indexes and conversions are checked as the
 program runs, and tests try it on extreme and damaged input.
@@ -140,5 +145,6 @@ Only tested:
 - The sentences and the table, including that they print the right part of the result.
 - The count of measurements that the pull window moved, and that the report and the figure say nothing
   of a window unless there is one.
-- Reading the CSV, including that no row is lost, and turning the options into thresholds.
+- Reading the CSV, including that no row is lost, and turning the options into thresholds. Ditto marks
+  (`"`) can still hide a row, if one of them is on a row that lacks a cell.
 - The messages and exit codes, including which lot a refusal names, and saving the file.
