@@ -272,6 +272,36 @@ test "no study is overwritten, even if what's read is a filtered or converted co
   })
 }
 
+test "a study that had to be converted on the way in isn't overwritten" with scenarios {
+  utf_16: List<u8> = pooled.bytes.flat_map(byte => [byte, 0])
+  original = each(
+    concat([[0xff, 0xfe], utf_16]),
+    concat([pooled.replace("\n", "\r")]),
+    concat(["lot,month,value,strip (1\" wide)\nA,0,3.1,ok\nA,3,3.0,ok\nA,6,2.9,ok\nA,12,2.6,ok\n"]),
+    concat(["Seal strength\n", pooled]),
+  )
+  with_examples(() => {
+    write_file("original", original)
+    refused = run_command("{each("pooled", "-")} --limit 1.5 -o original", input: pooled)
+    expect refused is CommandResult { exit_code: 2, stdout: "", .. }
+    expect scenarios.read_file_bytes("original") == original
+  })
+}
+
+test "a study that's written while the input is awaited isn't overwritten" with scenarios {
+  with_examples(() => {
+    if each(false, true) { write_file("raw", "") }
+    command = scenarios.start_command("- --limit 1.5 -o raw")
+    command.type_text(pooled)
+    expect command.wait_for_exit(1s) is none
+
+    write_file("raw", pooled)
+    command.close_input()
+    expect command.wait_for_exit(1s) == 2 and command.stdout() == ""
+    expect read_file("raw") == pooled
+  })
+}
+
 test "an earlier figure is replaced, even if its title is a study's header" with scenarios {
   with_examples(() => {
     expect run_command("pooled --limit 1.5 --title ,lot,month,value, -o plot.svg").exit_code == 0
