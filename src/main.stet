@@ -112,6 +112,9 @@ fn run(options: Options) {
   // However the data arrives, nothing is saved until the file that --out names has been checked.
   claim before io.save_or_print(_, _) { refuse_to_overwrite returned _ }
 
+  // Whatever feeds the input may write that file too, so the check waits for the input to end.
+  claim before refuse_to_overwrite(_) { io.Reader.read_all returned _ }
+
   input = read_input(options) catch e { fail Failure { problem: :bad_command, message: "{e}" } }
 
   text = input.utf8() else fail Failure { problem: :bad_data, message: "the data isn't UTF-8" }

@@ -302,6 +302,42 @@ test "a study that's written while the input is awaited isn't overwritten" with 
   })
 }
 
+table Opening | text: Str {
+  nothing     | ""
+  figure      | "<svg"
+  cut_short   | "<sv"
+  capitals    | "<SVG"
+  indented    | " <svg"
+  marked      | "\u{feff}<svg"
+  declared    | "<?xml version='1.0'?><svg"
+  blank       | "\n"
+}
+
+test "a file is replaced exactly when it's empty or a figure, once the input has been read" (
+  at_first: Opening?,
+  opening: Opening,
+  rest: List<u8>,
+) with scenarios {
+  contents = concat([opening.text, rest])
+  with_examples(() => {
+    if at_first is some(earlier) { write_file("out", earlier.text) }
+    command = scenarios.start_command("- --limit 1.5 -o out")
+    command.type_text(pooled)
+    expect command.wait_for_exit(1s) is none
+
+    write_file("out", contents)
+    command.close_input()
+    exit_code = command.wait_for_exit(1s)
+    if contents.is_empty() or contents.starts_with("<svg") {
+      expect exit_code == 0 and read_file("out") == run_command("pooled --limit 1.5").stdout
+    } else {
+      expect exit_code == 2 and command.stdout() == ""
+      expect command.stderr() == "shelf-life: --out would overwrite a file that isn't a figure\n"
+      expect scenarios.read_file_bytes("out") == contents
+    }
+  })
+}
+
 test "an earlier figure is replaced, even if its title is a study's header" with scenarios {
   with_examples(() => {
     expect run_command("pooled --limit 1.5 --title ,lot,month,value, -o plot.svg").exit_code == 0
