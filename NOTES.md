@@ -24,6 +24,8 @@ SPEC.md names no standard. Where it's silent, the program follows the method of 
 10. The acceptance limit is 0, or from 1e-100 to 1e100 in size.
 11. With `--pull-window`, no measurement moves by more than the window, and none is lost or changes
     its lot or its value. Without it, none moves, and neither the report nor the figure mentions it.
+12. Saving a figure never destroys a study. `--out` replaces an existing file only if it's empty or
+    begins with `<svg`, as it stands once all the input has been read.
 
 ## Other rules
 - Columns may come in any order and case, and others are ignored. Commas, semicolons, tabs or bars
@@ -69,5 +71,7 @@ SPEC.md names no standard. Where it's silent, the program follows the method of 
 - When lots stand alone, the table has a Scatter column, and the leftover errors show each lot's own
   two standard deviations, in its color and over its months.
 - The figure gives the same explanations and table as the report.
-- `--out` replaces its file whole or not at all, and refuses a file whose header has the columns
-  lot, month and value, even if that file isn't the input.
+- `--out` replaces its file whole or not at all. A link is judged by the file that it leads to. If the
+  data is bad too, it's the refusal of `--out` that's reported.
+- /dev/stdout, /dev/stderr, /dev/fd/1 and /dev/fd/2 count as devices, even when they're redirected to
+  a file.

@@ -13,6 +13,10 @@ result.
 That saves the figure and prints [this report](examples/separate.txt). Without `-o`, it prints the
 SVG. The three made-up studies in examples/ show each outcome of pooling.
 
+`-o`, or `--out`, replaces an existing file only if it's empty or begins with `<svg`, as it stands once
+all the input has been read. Any other file is left untouched, with no report and exit 2. That includes
+a figure that an editor has saved with `<?xml` in front.
+
 The input is CSV, from a file or from `-`, with a row for each package that was tested:
 
     lot,month,value
@@ -44,7 +48,7 @@ pull was tested at month 11.8, the default extension allows 23 months and not 24
 why.
 
 It exits with 0 when it has a result, even if that's no shelf life, with 1 for data that it refuses,
-2 for a wrong command or an unreadable file, and 3 if it can't write.
+2 for a wrong command, an unreadable file or a file that it won't replace, and 3 if it can't write.
 
 ## Method
 
@@ -119,9 +123,9 @@ Proved, about refusals:
   that leave as little scatter.
 - Refused data never reaches the step that saves or prints the figure, and a run fails if that step
   does.
-- Nothing is saved until the check against overwriting a study has passed. That the check looks at the
-  right file and recognizes a study is only tested. It misses a study in UTF-16, or one whose lines end
-  in a bare carriage return.
+- Nothing is saved until the check against overwriting has passed, and that check comes after all the
+  input has been read. That it looks at the right file, and passes only one that's empty or a figure,
+  is only tested.
 
 It isn't proved that a run finishes without a panic. Some indexes and conversions are checked as the
 program runs, and tests try it on extreme and damaged input.

@@ -70,17 +70,26 @@ table Problem | exit_code: u8 {
 type Failure { problem: Problem, message: Text }
 
 fn read_input(options: Options) -> List<u8> {
+  input = io.reader_or_stdin(options.file.path()).read_all()
   refuse_to_overwrite(options.out)
-  io.reader_or_stdin(options.file.path()).read_all()
+  input
 }
 
-// This goes by what the file holds, since a pipe doesn't say where its data came from.
+// Writing to one of these replaces nothing, even if the shell has redirected it to a file.
+const output_streams: [Str; 4] = ["/dev/stdout", "/dev/stderr", "/dev/fd/1", "/dev/fd/2"]
+
+// A study can be in any format, so this looks for a figure, and spares everything else.
 fn refuse_to_overwrite(out: cli.File?) {
   path = out?.path() else return
+  if output_streams.has(path.display()) { return }
   target = io.stat(path) else return
-  if target.kind == :file and target.size > 0 and study.has_header(io.read(path).utf8_lossy()) {
-    fail error.other("--out would overwrite the measurements")
+  if target.kind == :file and target.size > 0 and not begins_with(path, "<svg") {
+    fail error.other("--out would overwrite a file that isn't a figure")
   }
+}
+
+fn begins_with(path: Path, prefix: Str) -> Bool {
+  io.open(path).read_exact(0, prefix.size) is some(start) and start == prefix.bytes
 }
 
 fn write_output(found: Evidence, options: Options) {

@@ -193,10 +193,10 @@ test "a file that's refused leaves an earlier figure alone" with scenarios {
   )
   with_examples(() => {
     write_file("bad", contents)
-    write_file("plot.svg", "earlier")
+    write_file("plot.svg", "<svg>earlier")
     expect run_command("bad --limit 1.5 -o plot.svg")
       == CommandResult { exit_code: 1, stderr: "shelf-life: {message}\n" }
-    expect read_file("plot.svg") == "earlier"
+    expect read_file("plot.svg") == "<svg>earlier"
   })
 }
 
@@ -250,7 +250,7 @@ test "the measurements are never overwritten" with scenarios {
     expect run_command("{each("pooled", "-")} --limit 1.5 -o ./pooled", input: pooled)
       == CommandResult {
         exit_code: 2,
-        stderr: "shelf-life: --out would overwrite the measurements\n",
+        stderr: "shelf-life: --out would overwrite a file that isn't a figure\n",
       }
 
     expect read_file("pooled") == pooled
@@ -299,6 +299,12 @@ test "a study that's written while the input is awaited isn't overwritten" with 
     command.close_input()
     expect command.wait_for_exit(1s) == 2 and command.stdout() == ""
     expect read_file("raw") == pooled
+  })
+}
+
+test "a wrong --out is reported ahead of bad data" with scenarios {
+  with_examples(() => {
+    expect run_command("- --limit 1.5 -o pooled", input: "lot,value\n").exit_code == 2
   })
 }
 

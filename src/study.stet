@@ -121,9 +121,6 @@ pub fn Study.from_csv(text: Str) -> Study {
   Study { lots: by_lot.map((name, measurements) => Lot { name, measurements }) }
 }
 
-// Whether a text starts as a study does, even if the rest of it would be refused.
-pub fn has_header(text: Str) -> Bool { count_columns(text, separator_of(text)) == Column.all.size }
-
 const separators: [csv.Separator; 4] = [',', ';', '\t', '|']
 
 // The separator with which the header names the most columns. Only the header is asked, since notes

@@ -27,8 +27,24 @@ expect_text small.svg 'Shelf life: 4 months'
 expect_exit 0 "$PROGRAM" - --limit 5 -o small.svg < small.csv
 expect_text out 'Shelf life: 4 months'
 expect_exit 2 "$PROGRAM" - --limit 5 -o small.csv < small.csv
-expect_text err 'would overwrite the measurements'
+expect_text err "would overwrite a file that isn't a figure"
 expect_text small.csv 'lot,month,value'
+
+# A link is judged by the file that it leads to.
+ln -s small.csv link.svg
+expect_exit 2 "$PROGRAM" small.csv --limit 5 -o link.svg
+expect_text small.csv 'lot,month,value'
+
+# Devices and folders aren't files to be replaced.
+expect_exit 0 "$PROGRAM" small.csv --limit 5 -o /dev/null
+mkdir folder
+expect_exit 3 "$PROGRAM" small.csv --limit 5 -o folder
+for stream in /dev/stdout /dev/stderr /dev/fd/1 /dev/fd/2; do
+  echo 'an earlier line' > log
+  "$PROGRAM" small.csv --limit 5 -o "$stream" >> log 2>&1
+  expect_text log 'an earlier line'
+  expect_text log '</svg>'
+done
 
 expect_exit 2 "$PROGRAM" missing --limit 5
 expect_text err 'no such file or folder'
