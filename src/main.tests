@@ -210,6 +210,27 @@ test "ditto marks in a column of notes can't hide a weak package" with scenarios
   })
 }
 
+test "ditto marks on a short row are refused, and so is a note of several lines" with scenarios {
+  (input, line) = each(
+    (
+      "lot,month,value,note,operator\nA,0,3.1,ok,JS\nA,3,3.0,\"\nA,6,1.0,\",JS\n"
+        + "A,9,2.7,,JS\nA,12,2.6,,JS\n",
+      3,
+    ),
+    (
+      "lot,month,value,note\nA,0,3.1,\"ok, 1\"\" wide\"\nA,3,3.0,\nA,6,2.9,\"torn\nat the top\"\n"
+        + "A,12,2.6,\n",
+      4,
+    ),
+  )
+  with_examples(() => {
+    expect run_command("- --limit 1.5 -o plot.svg", input: input) == CommandResult {
+      exit_code: 1,
+      stderr: "shelf-life: line {line}: a quote must close on its own line\n",
+    }
+  })
+}
+
 test "an invisible character in a pasted name doesn't split a lot" with scenarios {
   input =
     separate.replace("B-2412,0,", "B-2412\u{200b},0,").replace("B-2412,3,", "B-2412\u{200b},3,")
