@@ -2,6 +2,11 @@ fn rows(study: Study) -> List<Text> {
   study.lots.flat_map(lot => lot.measurements.map(m => "{lot.name} {F64(m.month)} {m.value}"))
 }
 
+fn refusal(text: Str) -> Text? {
+  _ = Study.from_csv(text) catch e { return "{e}" }
+  none
+}
+
 test "rows are grouped by lot, and replicates are kept" {
   study = Study.from_csv("lot,month,value\nB,6,2\nA,0,3.5\nB,0,-4\nB,6,2\n")
   expect rows(study) == ["B 6 2", "B 0 -4", "B 6 2", "A 0 3.5"]
@@ -138,6 +143,37 @@ test "whatever quotes the notes have, every row is read or the file is refused" 
         expect rows(study) == ["A 0 1", "B 3 2", "C 6 3"]
       }
     }
+  }
+}
+
+table Break | text: Str {
+  lf        | "\n"
+  cr_lf     | "\r\n"
+  cr        | "\r"
+}
+
+test "a quoted cell with a line break is refused at its row, whatever follows the break" (
+  line_break: Break,
+  after: List<Note>,
+  is_closed: Bool,
+) {
+  grid: List<List<Text>> = [
+    ["", "", ""],
+    ["lot", "month", "value"],
+    ["A", "0", "1"],
+    ["", "", ""],
+    ["B", "3", "2"],
+  ]
+  (broken_row, place) = (each(0..5), each(0..=3))
+  for separator in [",", ";", "\t", "|"] {
+    var cell = "\"{line_break.text}{after.map(note => note.text).join(separator)}"
+    if is_closed { cell += `"` }
+    var text = "\n"
+    for row, cells in grid {
+      text += line_with(cells, place, if row == broken_row { cell } else { `""` }, separator)
+    }
+
+    expect refusal(text) == "line {broken_row + 2}: a quote must close on its own line"
   }
 }
 
