@@ -32,8 +32,8 @@ SPEC.md names no standard. Where it's silent, the program follows the method of 
   (`|`) separate them. The text is UTF-8, and numbers use a decimal point. A second lot, month or
   value column is refused.
 - Only wholly blank rows are skipped. They may have any number of cells, and come before the header.
-- A quoted cell may have several lines. If two lines of one row each look like a whole row, as they
-  do between ditto marks (`"`), the file is refused.
+- Inside quotes, a bare carriage return is a line break too. A quote that never closes gets the same
+  message as one that closes on a later line.
 - Lot names and headings are trimmed, lose their invisible characters, and have each run of spaces
   made one. The case of a lot's name matters.
 - A month is from 0 to 1200, and is cut to four decimal places. A value or a limit is 0, or from

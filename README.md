@@ -25,6 +25,9 @@ The input is CSV, from a file or from `-`, with a row for each package that was 
 
 A point is always a decimal point, whatever separates the columns: `1.100` is 1.1, and never 1100.
 
+A quote must close on its own line. A quoted cell with a line break is refused, even in the header or
+a blank row, since it can't always be told from ditto marks (`"`) that hide the rows between them.
+
 | Option | Default | Meaning |
 |-|-|-|
 | `--limit` | required | The acceptance limit |
@@ -149,6 +152,5 @@ Only tested:
 - The sentences and the table, including that they print the right part of the result.
 - The count of measurements that the pull window moved, and that the report and the figure say nothing
   of a window unless there is one.
-- Reading the CSV, including that no row is lost, and turning the options into thresholds. Ditto marks
-  (`"`) can still hide a row, if one of them is on a row that lacks a cell.
+- Reading the CSV, including that no row is lost, and turning the options into thresholds.
 - The messages and exit codes, including which lot a refusal names, and saving the file.

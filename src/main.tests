@@ -205,7 +205,7 @@ test "ditto marks in a column of notes can't hide a weak package" with scenarios
   with_examples(() => {
     expect run_command("- --limit 5 -o plot.svg", input: input) == CommandResult {
       exit_code: 1,
-      stderr: "shelf-life: line 5: a quote joins lines that look like separate rows\n",
+      stderr: "shelf-life: line 5: a quote must close on its own line\n",
     }
   })
 }

@@ -78,7 +78,7 @@ pub table Column | expected: Str {
 
 pub type ReadError =
   | missing_column(Column)
-  | joined_rows(line: Int)
+  | open_quote(line: Int)
   | bad_cell(line: Int, column: Column)
   | no_measurements
 
@@ -86,7 +86,7 @@ pub ReadError is Shown {
   fn text(self) -> Text {
     match self {
       :missing_column(column) => "the first row has no column called {column.name}"
-      :joined_rows(line) => "line {line}: a quote joins lines that look like separate rows"
+      :open_quote(line) => "line {line}: a quote must close on its own line"
       :bad_cell(line, column) => "line {line}: the {column.name} must be {column.expected}"
       :no_measurements => "there are no measurements"
     }
@@ -95,25 +95,20 @@ pub ReadError is Shown {
 
 // Reads the columns lot, month and value, in any order and case, and ignores any others.
 pub fn Study.from_csv(text: Str) -> Study {
-  separator = separator_of(text)
-  var reader = csv.reader(text, separator)
-  headings = read_headings(edit reader)
+  var rows = Rows(text, separator_of(text))
+  headings = read_headings(edit rows)
   for column in Column.all {
     count = headings.count(heading => heading == column.name)
     if count == 0 { fail ReadError.missing_column(column) }
-    if count > 1 {
-      fail csv.ParseError { line: reader.line, kind: :duplicate_column }
-    }
+    if count > 1 { fail rows.error(:duplicate_column) }
   }
 
-  check_row(reader, headings, separator)
-
   var by_lot = Map<Text, List<Measurement>>()
-  while next_filled_row(edit reader) {
-    check_row(reader, headings, separator)
-    name = read_cell(reader, headings, :lot, parse_name)
-    month = read_cell(reader, headings, :month, parse_month)
-    value = read_cell(reader, headings, :value, parse_value)
+  while rows.next_filled() {
+    if rows.reader.row.size != headings.size { fail rows.error(:wrong_cell_count) }
+    name = read_cell(rows, headings, :lot, parse_name)
+    month = read_cell(rows, headings, :month, parse_month)
+    value = read_cell(rows, headings, :value, parse_value)
     by_lot.get_or_insert(name, []).push(Measurement { month, value })
   }
 
@@ -126,54 +121,65 @@ const separators: [csv.Separator; 4] = [',', ';', '\t', '|']
 // The separator with which the header names the most columns. Only the header is asked, since notes
 // and blank rows can mislead a guess from the rows.
 fn separator_of(text: Str) -> csv.Separator {
-  separators.min_by(separator => -count_columns(text, separator)) else panic("there are some")
+  counts = separators.map(separator => count_columns(text, separator))
+  separators[counts.find_min_by(count => -count) else panic("there are some")]
 }
 
 fn count_columns(text: Str, separator: csv.Separator) -> Int {
-  var reader = csv.reader(text, separator)
+  var rows = Rows(text, separator)
 
-  // A header's quotes may be valid only with its own separator.
-  headings = read_headings(edit reader) catch _ { return 0 }
+  // A header's quotes may be valid only with its own separator. An open one is valid with none.
+  headings = read_headings(edit rows) catch csv.ParseError(_) { return 0 }
   Column.all.count(column => headings.has(column.name))
 }
 
-fn read_headings(edit reader: csv.Reader) -> List<Text> {
-  if not next_filled_row(edit reader) { return [] }
-  reader.row.map(cell => as_seen(cell).lower_ascii())
+fn read_headings(edit rows: Rows) -> List<Text> {
+  if not rows.next_filled() { return [] }
+  rows.reader.row.map(cell => as_seen(cell).lower_ascii())
+}
+
+// Reads CSV in which each row is one line. If a quoted cell could have several, two stray quotes,
+// such as ditto marks, would hide the rows between them.
+type Rows { unread: Str, reader: csv.LineReader }
+
+fn Rows.new(text: Str, separator: csv.Separator) -> Rows {
+  var reader = csv.line_reader(separator)
+  reader.max_row_bytes = Size.largest()  // The whole text is in memory already.
+  Rows { unread: text, reader }
 }
 
 // A spreadsheet writes a blank row as a run of separators.
-fn next_filled_row(edit reader: csv.Reader) -> Bool {
-  while reader.next() {
-    if reader.row.any(cell => not as_seen(cell).is_empty()) { return true }
+fn Rows.next_filled(edit self) -> Bool {
+  while not @unread.is_empty() {
+    end = first_line_size(@unread)
+    outcome = @reader.add_line(@unread[..end])
+    @unread = @unread[end..]
+    match outcome {
+      :row => if @reader.row.any(cell => not as_seen(cell).is_empty()) { return true }
+      :need_input => if @reader.is_mid_row() { fail ReadError.open_quote(line: @reader.line) }
+      :invalid(kind) => fail @error(kind)
+    }
   }
 
   false
 }
 
-// Refuses a row whose cells may not be the ones that were meant.
-fn check_row(reader: csv.Reader, headings: [Text], separator: csv.Separator) {
-  if reader.row.size != headings.size {
-    fail csv.ParseError { line: reader.line, kind: :wrong_cell_count }
-  }
-
-  if joins_rows(reader.row, separator) { fail ReadError.joined_rows(line: reader.line) }
+fn Rows.error(self, kind: csv.ErrorKind) -> csv.ParseError {
+  csv.ParseError { line: @reader.line, kind }
 }
 
-// Two stray quotes, such as ditto marks, turn the rows between them into one cell. A note may also
-// have several lines, but they're seldom both as wide as a row and hold a number or a heading.
-fn joins_rows(row: [Text], separator: csv.Separator) -> Bool {
-  row.join("{Char(separator)}").lines().count(line => {
-    cells = line.split(separator).map(cell => as_seen(cell).lower_ascii())
-    cells.size >= row.size
-      and cells.any(cell => cell.to_float() is not none or Column.from_name(cell) is not none)
-  }) > 1
+const line_breaks = ascii_set("\r\n")
+
+// This includes the line's ending. A bare CR counts as one, so that it can't hide a row in quotes.
+fn first_line_size(text: Str) -> Size {
+  end = text.find_in(line_breaks) else return text.size
+  if text[end..].starts_with("\r\n") { end + 2 } else { end + 1 }
 }
 
-fn read_cell<T>(reader: csv.Reader, headings: [Text], column: Column, parse: fn(Str) -> T?) -> T {
+fn read_cell<T>(rows: Rows, headings: [Text], column: Column, parse: fn(Str) -> T?) -> T {
   place = headings.find(column.name) else panic("the header was checked")
-  cell = unicode.trim(reader.row[place])
-  parse(cell) else fail ReadError.bad_cell(line: reader.line, column: column)
+  cell = unicode.trim(rows.reader.row[place])
+  parse(cell) else fail ReadError.bad_cell(line: rows.reader.line, column: column)
 }
 
 fn parse_name(cell: Str) -> Text? {

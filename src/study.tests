@@ -93,10 +93,15 @@ expect Study.from_csv("lot,month,value\nA,0,2,5\n") fails csv.ParseError { line:
 test "a file in which measurements could go unread is refused" {
   (text, expected) = each(
     ("lot,month,value,Value\nA,0,1,2\n", csv.ErrorKind.duplicate_column),
-    ("lot,month,value,note\nA,0,1,\"torn\nA,3,2,\n", csv.ErrorKind.unclosed_quote),
     ("lot,month,value\nA,0,1\nA,3\nA,6,2\n", csv.ErrorKind.wrong_cell_count),
   )
   expect Study.from_csv(text) fails csv.ParseError { kind, .. } and kind == expected
+}
+
+expect Study.from_csv("lot,month,value,note\nA,0,1,\"torn\nA,3,2,\n") fails ReadError.open_quote(2)
+
+test "a row may be of any length" {
+  expect rows(Study.from_csv("lot,month,value,note\nA,0,1,{"x".repeat(1_100_000)}")) == ["A 0 1"]
 }
 
 type Name = a | b | c
@@ -136,7 +141,7 @@ test "whatever quotes the notes have, every row is read or the file is refused" 
           + line_with(["B", "3", "2"], place, "", separator)
           + line_with(["C", "6", "3"], place, last.text, separator)
         study = Study.from_csv(text) catch _ {
-          expect [heading, first, last].any(note => note is :ditto | :opening | :closing)
+          expect [heading, first, last].any(note => note is not :plain | :quoted)
           continue
         }
 
