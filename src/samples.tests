@@ -12,6 +12,10 @@ pub fn study_of(rows: Str) -> Study {
   Study.from_csv("lot,month,value\n" + rows.replace(" ", "\n"))
 }
 
+// With a window of 0.45, both the first pull and the last count at months that no package reached.
+pub const inward_pulls = "A,0.4,2.88 A,0.4,2.84 A,0.4,2.93 A,1,2.61 A,1,2.65 A,1,2.65 "
+  + "A,2,2.3 A,2,2.5 A,2,2.28 A,2.6,2.21 A,2.6,2.19 A,2.6,2.3"
+
 pub type Level = Int where 0 <= it <= 5
 
 // With so few levels, generated lots often have the same slope, or the same line.

@@ -124,6 +124,18 @@ test "a projected stretch has a paler band and dashed lines" (plan: Plan, side: 
   }
 }
 
+test "months that no package reached are dashed, though a pull counts there" {
+  criteria = Criteria { ..at_least(2.15), pull_window: 0.45 }
+  found = analyze(study_of(samples.inward_pulls), criteria)
+  page = page_of(found)
+  ruler = page.ruler("trend-plot")
+  parts = shapes_of(page, found, 0)
+  expect parts.map(part => is_dashed(part.line)) == [true, false, true]
+
+  (from, to) = ends_of(parts[1].line.points)
+  expect (from - ruler.x(0.4)).abs() < tolerance and (to - ruler.x(2.6)).abs() < tolerance
+}
+
 test "the legend's two lines are the plot's" {
   found = analyze(study_of("A,0,9 A,0,11 A,4,7 A,4,9"), at_least(5.0))
   page = page_of(found)

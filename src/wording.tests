@@ -40,6 +40,13 @@ test "a crossing is called measured only inside the data" {
   expect crossing_finding(analyze(study_of(lot_a), at_least(least)), none).detail.ends_with(ending)
 }
 
+test "a crossing that no package reached is called projected, though a pull counts beyond it" {
+  criteria = Criteria { ..at_least(2.15), pull_window: 0.45 }
+  finding = crossing_finding(analyze(study_of(samples.inward_pulls), criteria), none)
+  expect finding.summary == "First crossing: 2.91 months"
+  expect finding.detail.ends_with("in a projected stretch.")
+}
+
 test "the lot that limits the extension is named" {
   found = analyze(study_of("A,0,10 A,12,13.1 A,24,16 B,0,10 B,4,11"), at_least(5.0))
   expect reason(found) == "Set by the allowed extension beyond the data."
