@@ -162,18 +162,9 @@ test "with a pull window, the analysis is that of the months as they'd be retype
   least: Level,
   has_options: Bool,
 ) {
-  // Each pull that was due at a whole month is logged up to a quarter of a month from it.
-  retyped = plan.study()
-  var rng = random.new(plan.seed), logged = copy retyped, moved = 0
-  for edit lot in logged.lots {
-    for edit taken in lot.measurements {
-      offset = Months.units(1250 * (rng.below(5) - 2))
-      if taken.month.units % 10_000 == 0 and offset != 0 and taken.month + offset >= 0 {
-        taken.month += offset
-        moved += 1
-      }
-    }
-  }
+  (logged, retyped) = (plan.logged(), plan.study())
+  (taken, due) = (logged.measurements(), retyped.measurements())
+  moved = List.filled_by(due.size, i => taken[i].month - due[i].month).count(offset => offset != 0)
 
   var criteria = at_least(5.0 + F64(least))
   if has_options {

@@ -4,7 +4,7 @@ import ./crossing { Limit }
 import ./evidence { Criteria }
 import ./pooling { Alpha, Levels }
 import ./shelf_life { Extension }
-import ./study { Span, Study }
+import ./study { Months, Span, Study }
 import ./trend { Band, Line }
 
 // Reads rows that are separated by spaces.
@@ -38,6 +38,31 @@ pub fn Plan.study(self) -> Study {
   }
 
   study_of(rows)
+}
+
+// The same study, with each pull that's due at a whole month logged up to 0.25 months from it.
+pub fn Plan.logged(self) -> Study {
+  var rng = random.new(@seed), logged = @study()
+  for edit lot in logged.lots {
+    for edit taken in lot.measurements {
+      offset = Months.units(1250 * (rng.below(5) - 2))
+      if taken.month.units % 10_000 == 0 and taken.month + offset >= 0 { taken.month += offset }
+    }
+  }
+
+  logged
+}
+
+// The first and last months that a lot's line was measured at, both as logged and as counted.
+pub fn Plan.measured_months(self, lot: Size, is_pooled: Bool) -> (F64, F64) {
+  var first = 0.0, last = F64.infinity()
+  for study in [@logged(), @study()] {
+    basis = if is_pooled { study.measurements() } else { study.lots[lot].measurements }
+    months = basis.map(taken => F64(taken.month)).sorted()
+    (first, last) = (max(first, months[0]), min(last, months[months.size - 1]))
+  }
+
+  (first, last)
 }
 
 // At the default level, about half of all generated studies have their lots stand alone.

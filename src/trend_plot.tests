@@ -124,6 +124,28 @@ test "a projected stretch has a paler band and dashed lines" (plan: Plan, side: 
   }
 }
 
+test "with a pull window, only months that were measured both ways are solid" (plan: Plan) {
+  with_options = testing_scatter(Criteria { ..at_least(7.0), coverage: 0.9 })
+  criteria = Criteria { ..each(at_least(8.5), with_options), pull_window: 0.25 }
+  found = analyze(plan.logged(), criteria)
+  page = page_of(found)
+  ruler = page.ruler("trend-plot")
+  for lot in 0..found.study.lots.size {
+    (first, last) = plan.measured_months(lot, found.is_pooled())
+    parts = shapes_of(page, found, lot)
+    solid = if first == 0.0 { 0 } else { 1 }
+    (from, to) = ends_of(parts[solid].line.points)
+    expect (from - ruler.x(first)).abs() < tolerance and (to - ruler.x(last)).abs() < tolerance
+    for index, part in parts {
+      ends = ends_of(part.band.points.sorted_by(point => point.x))
+      var lines: List<Drawn> = [part.line, part.bound]
+      if criteria.coverage is not none { lines.push(tolerance_lines(page, found, lot)[index]) }
+      expect lines.all(line => ends_of(line.points) == ends and is_dashed(line) == (index != solid))
+      expect index == solid or opacity_of(part.band) <= opacity_of(parts[solid].band) / 2.0
+    }
+  }
+}
+
 test "months that no package reached are dashed, though a pull counts there" {
   criteria = Criteria { ..at_least(2.15), pull_window: 0.45 }
   found = analyze(study_of(samples.inward_pulls), criteria)

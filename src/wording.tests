@@ -2,7 +2,7 @@ import ./crossing { Limit }
 import ./distributions
 import ./evidence { Criteria, analyze }
 import ./pooling { Levels }
-import ./samples { at_least, study_of }
+import ./samples { Plan, at_least, study_of }
 import ./shelf_life { Extension }
 
 const lot_a = "A,0,9 A,0,11 A,4,7 A,4,9"
@@ -38,6 +38,20 @@ test "a bound that starts outside the limit supports no shelf life" {
 test "a crossing is called measured only inside the data" {
   (least, ending) = each((5.1, "within the measured months."), (5.08, "in a projected stretch."))
   expect crossing_finding(analyze(study_of(lot_a), at_least(least)), none).detail.ends_with(ending)
+}
+
+test "with a pull window, a crossing is called measured only where it was both ways" (plan: Plan) {
+  // Each limit makes a lot's bound cross close to its first pull or its last.
+  (end, offset) = (each(0, 1), each(-0.195, -0.055, 0.055, 0.195))
+  for lot, band in analyze(plan.study(), at_least(20.0)).bands {
+    span = plan.study().lots[lot].span()
+    least = band.lower(F64([span.first, span.last][end]) + offset)
+    found = analyze(plan.logged(), Criteria { ..at_least(least), pull_window: 0.25 })
+    :after(step) = found.shelf_life.first_crossing() else continue
+    (first, last) = plan.measured_months(found.shelf_life.worst, found.is_pooled())
+    expect crossing_finding(found, none).detail.ends_with("within the measured months.")
+      == (first <= F64(step) / 100.0 < last)
+  }
 }
 
 test "a crossing that no package reached is called projected, though a pull counts beyond it" {
