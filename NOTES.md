@@ -15,7 +15,9 @@ SPEC.md names no standard. Where it's silent, the program follows the method of 
    that goes for the months as they were logged, and as they're counted.
 4. Lots share a slope, or a whole line, only when the tests allow it at my thresholds.
 5. When lots can't be pooled, the worst lot sets the result.
-6. A projected stretch is never drawn like a measured one. That goes for every line and bound.
+6. A projected stretch is never drawn or described as measured. A stretch is measured only if it lies
+   between its line's first and last measurements, both as logged and as counted. That goes for every
+   line, band and bound in the trend plot.
 7. Data that can't support a result is refused with a reason. No measurement is silently left out.
 8. With `--coverage`, the shelf life never runs past any lot's tolerance bound crossing the limit,
    and is never longer than the same command gives without it. Coverage never changes the pooling.
@@ -61,8 +63,7 @@ SPEC.md names no standard. Where it's silent, the program follows the method of 
 - The month axis covers the data and the cap, and grows up to three times to show the first crossing.
   A later crossing is named at the plot's right edge.
 - The months before a line's first measurement are projected too. A pooled line counts as measured
-  from the earliest measurement of any lot to the latest. A pull window moves those ends along with
-  the markers, since the line is fitted to the scheduled months.
+  from the earliest measurement of any lot to the latest.
 - In both plots, lots that share exactly the same month are set side by side in the file's order,
   with their markers' centers within 10 pixels of it. At the left edge, they keep clear of the labels.
   That leaves room for three lots. More of them overlap in part.

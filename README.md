@@ -43,8 +43,12 @@ a blank row, since it can't always be told from ditto marks (`"`) that hide the 
 | `--title`, `--quantity`, `--unit` | | Labels |
 
 With `--pull-window 0.25`, months 5.9 and 6.25 both count as month 6, and 6.2501 stays as it is. The
-fits, the tests, the cautions, the table and both plots use those months, and a last line under the
-table says how many measurements moved. A lot that's left with only one month is refused.
+fits, the tests, the cautions, the table, the markers and the leftover errors use those months, and a
+last line under the table says how many measurements moved. A lot that's left with only one month is
+refused.
+
+A line counts as measured only between its first and last measurements, both as logged and as counted.
+So a last pull at 11.8 ends the solid line at 11.8, and one at 12.2 ends it at 12.
 
 The window never takes a shelf life past the extension that the logged ages allow. If a lot's last
 pull was tested at month 11.8, the default extension allows 23 months and not 24, and the report says

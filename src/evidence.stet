@@ -5,7 +5,7 @@ import ./pooling { Decision, Levels }
 import ./pulls { Window }
 import ./scatter { ScatterTest }
 import ./shelf_life { Extension, ShelfLife, breaks_ties, estimate }
-import ./study { Age, Lot, Study }
+import ./study { Age, Lot, Span, Study, span_of }
 import ./tolerance { Coverage }
 import ./trend { Band, Confidence }
 
@@ -25,9 +25,10 @@ pub data Evidence {
   criteria: Criteria,
   scatter_test: ScatterTest?,
   decision: Decision,
-  bands: List<Band>,  // One for each lot.
-  youngest: Size,     // The lot whose data ends first.
-  data_end: Age,      // Its last month, from which the extension counts.
+  bands: List<Band>,     // One for each lot.
+  measured: List<Span>,  // The months over which each lot's line isn't a projection.
+  youngest: Size,        // The lot whose data ends first.
+  data_end: Age,         // Its last month, from which the extension counts.
   shelf_life: ShelfLife,
 }
 
@@ -77,6 +78,7 @@ pub fn analyze(logged: Study, criteria: Criteria) -> Evidence {
 
   var found = evaluate(pulls.on_schedule(logged, criteria.pull_window), criteria)
   found.moved = pulls.count_moved(logged, criteria.pull_window)
+  found.measured = measured_both_ways(found.bands, logged, found.is_pooled())
 
   // A last pull that was tested early mustn't gain a month of extension from being moved.
   (youngest, data_end) = first_to_end(logged)
@@ -84,12 +86,20 @@ pub fn analyze(logged: Study, criteria: Criteria) -> Evidence {
   Evidence { ..found, youngest, data_end, shelf_life: shorter }
 }
 
+// A line is fitted to the counted months, but a pull may count at an age that no package reached.
+fn measured_both_ways(bands: [Band], logged: Study, is_pooled: Bool) -> List<Span> {
+  all_lots = span_of(logged.measurements())
+  List.filled_by(bands.size, lot => {
+    bands[lot].line.span.overlap(if is_pooled { all_lots } else { logged.lots[lot].span() })
+  })
+}
+
 // The logged months set the cap only if the scheduled ones would allow too much. Nothing else
-// differs.
+// differs, except the measured months.
 spec fn Evidence.is_held_to(self, logged: Study, retyped: Evidence) -> Bool {
   extension = retyped.criteria.extension
   if is_allowed(retyped.shelf_life.months, logged, extension) {
-    return identical(self, Evidence { ..retyped, moved: @moved })
+    return identical(self, Evidence { ..retyped, moved: @moved, measured: @measured })
   }
 
   life = ShelfLife {
@@ -102,6 +112,7 @@ spec fn Evidence.is_held_to(self, logged: Study, retyped: Evidence) -> Bool {
   identical(self, Evidence {
     ..retyped,
     moved: @moved,
+    measured: @measured,
     youngest: @youngest,
     data_end: @data_end,
     shelf_life: life,
@@ -234,6 +245,7 @@ fn evaluate(study: Study, criteria: Criteria) -> Evidence {
     trend.fit(study, decision.model()).bands(criteria.confidence, criteria.coverage)
   }
 
+  measured = bands.map(band => band.line.span)
   (youngest, data_end) = first_to_end(study)
   life = estimate(bands, criteria.limit, data_end, criteria.extension)
   Evidence {
@@ -243,6 +255,7 @@ fn evaluate(study: Study, criteria: Criteria) -> Evidence {
     scatter_test,
     decision,
     bands,
+    measured,
     youngest,
     data_end,
     shelf_life: life,

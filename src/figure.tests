@@ -52,7 +52,8 @@ test "lots that share a month stand side by side, within 10 pixels of it" {
 }
 
 test "a pull window gives the figure of the retyped months, with one more line at its foot" {
-  logged = study_of("A,0.1,9 A,0,11 A,3.9,7 A,8,3 B,0,10 B,0,12 B,4.2,8 B,6.5,4 B,7.8,6")
+  // Each lot's logged months cover its counted ones.
+  logged = study_of("A,0.1,9 A,0,11 A,3.9,7 A,8,3 B,0,10 B,0,12 B,4.2,8 B,6.5,4 B,8.2,6")
   retyped = study_of("A,0,9 A,0,11 A,4,7 A,8,3 B,0,10 B,0,12 B,4,8 B,6.5,4 B,8,6")
   criteria = each(at_least(5.0), testing_scatter(Criteria { ..at_least(1.0), coverage: 0.9 }, 0.99))
   var shown = page_of(analyze(logged, Criteria { ..criteria, pull_window: 0.2 })).elements
@@ -62,6 +63,18 @@ test "a pull window gives the figure of the retyped months, with one more line a
 
   // The first three elements are the page, its title and its background, and the page is taller.
   expect shown[3..] == page_of(analyze(retyped, criteria)).elements[3..]
+}
+
+test "an early last pull keeps its counted month in the markers and the leftover errors" {
+  rows = "A,0,9 A,0,11 A,4,7 A,8,3 B,0,10 B,0,12 B,4,8 B,6.5,4 B,8,6"
+  criteria = each(at_least(5.0), testing_scatter(Criteria { ..at_least(1.0), coverage: 0.9 }, 0.99))
+  logged = study_of(rows.replace(",8,", ",7.8,"))
+  shown = page_of(analyze(logged, Criteria { ..criteria, pull_window: 0.2 }))
+  retyped = page_of(analyze(study_of(rows), criteria))
+  for class in ["measurements", "residual-plot"] {
+    expect shown.elements.filter(drawn => drawn.classes.has(class))
+      == retyped.elements.filter(drawn => drawn.classes.has(class))
+  }
 }
 
 test "a line is solid where it was measured, and dashed everywhere else" (plan: Plan) {

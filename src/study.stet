@@ -24,6 +24,10 @@ pub spec fn Span.is_range_of(self, measurements: [Measurement]) -> Bool {
     and (any taken in measurements { taken.month == @last })
 }
 
+pub fn Span.overlap(self, other: Span) -> Span {
+  Span { first: max(@first, other.first), last: min(@last, other.last) }
+}
+
 pub data Lot { name: Text, measurements: List<Measurement> } where measurements.size > 0
 
 // The lots are in the order in which the file first names them.

@@ -8,7 +8,8 @@ import ./tolerance { Coverage, FactorTable, Tolerance }
 // What the lots share: nothing, a slope, or a whole line.
 pub type Model = separate | parallel | pooled
 
-// A line through the mean of the `count` measurements in `span`.
+// A line through the mean of the `count` measurements in `span`. Those months are as the pull
+// window counts them, so ask `Evidence.measured` where the line is a projection.
 pub data Line {
   span: Span,
   count: Int,

@@ -100,7 +100,7 @@ fn trend(plot: Panel, evidence: Evidence, lot: Size) -> Html {
     (0.12, 1.6, 0.7)
   }
 
-  parts = stretches_across(plot, band.line.span).map(part => {
+  parts = stretches_across(plot, evidence.measured[lot]).map(part => {
     outline = curve(plot, part, month => band.upper(month))
       + curve(plot, part, month => band.lower(month)).reversed()
     bound = curve(plot, part, month => evidence.criteria.limit.edge(band, month))
@@ -119,7 +119,7 @@ fn trend(plot: Panel, evidence: Evidence, lot: Size) -> Html {
 fn tolerance_bound(plot: Panel, evidence: Evidence, lot: Size) -> Html {
   band = evidence.bands[lot]
   width = if lot == evidence.shelf_life.worst { 5.0 } else { 3.5 }
-  parts = stretches_across(plot, band.line.span).map(part => {
+  parts = stretches_across(plot, evidence.measured[lot]).map(part => {
     bound = curve(plot, part, month => evidence.criteria.limit.bound(band, month))
     stroke = Stroke { color: line_color(evidence, lot), width, dashes: part.basis.dashes }
     svg.group(part.basis.name, [svg.double_line(bound, stroke)])

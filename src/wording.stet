@@ -150,7 +150,7 @@ fn crossing_finding(evidence: Evidence, unit: Str?) -> Finding {
 }
 
 fn placing(evidence: Evidence, step: Step) -> Text {
-  span = evidence.bands[evidence.shelf_life.worst].line.span
+  span = evidence.measured[evidence.shelf_life.worst]
   is_measured = F64(span.first) <= month_at(step) < F64(span.last)
   if is_measured { "within the measured months" } else { "in a projected stretch" }
 }
