@@ -40,6 +40,17 @@ test "a crossing is called measured only inside the data" {
   expect crossing_finding(analyze(study_of(lot_a), at_least(least)), none).detail.ends_with(ending)
 }
 
+test "a crossing in the same hundredth as the last pull is called measured only if it comes first" {
+  (last, crossing) = (each(4.0, 4.002, 4.005, 4.008, 4.01), each(4.001, 4.004, 4.006, 4.009))
+  study = study_of("A,0,9 A,0,11 A,{last},7 A,{last},9")
+  criteria = Criteria { ..at_least(5.0), coverage: if each(false, true) { 0.9 } else { none } }
+  value = criteria.limit.bound(analyze(study, criteria).bands[0], crossing)
+  found = analyze(study, Criteria { ..criteria, limit: Limit { side: :lower, value } })
+  finding = crossing_finding(found, none)
+  expect finding.summary == "First crossing: 4.00 months"
+  expect finding.detail.ends_with("within the measured months.") == (crossing < last)
+}
+
 test "with a pull window, a crossing is called measured only where it was both ways" (plan: Plan) {
   // Each limit makes a lot's bound cross close to its first pull or its last.
   (end, offset) = (each(0, 1), each(-0.195, -0.055, 0.055, 0.195))
