@@ -59,6 +59,7 @@ SPEC.md names no standard. Where it's silent, the program follows the method of 
 - A bound that's outside the limit at month 0 supports no shelf life, even if it comes back inside,
   and even if the first measurement was later.
 - A crossing is shown rounded down to a hundredth of a month, and is looked for up to 200 years.
+  It's called measured only if both that month and the crossing itself are in the measured months.
 - Of lots that cross at the same hundredth, the worst is the one that's furthest outside the limit.
 - The month axis covers the data and the cap, and grows up to three times to show the first crossing.
   A later crossing is named at the plot's right edge.

@@ -150,8 +150,14 @@ fn crossing_finding(evidence: Evidence, unit: Str?) -> Finding {
 }
 
 fn placing(evidence: Evidence, step: Step) -> Text {
-  span = evidence.measured[evidence.shelf_life.worst]
-  is_measured = F64(span.first) <= month_at(step) < F64(span.last)
+  worst = evidence.shelf_life.worst
+  span = evidence.measured[worst]
+  limit = evidence.criteria.limit
+
+  // The crossing is rounded down, so the measured months may end between its step and the next.
+  latest = min(month_at(step + 1), F64(span.last))
+  is_measured = F64(span.first) <= month_at(step) < latest
+    and not limit.accepts(limit.bound(evidence.bands[worst], latest))
   if is_measured { "within the measured months" } else { "in a projected stretch" }
 }
 
