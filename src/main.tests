@@ -46,6 +46,8 @@ test "the owner's cases, word for word" with scenarios {
     ("pulls_edge", "--limit 5 --side upper --pull-window 0.25"),
     ("pulls_capped", "--limit 1.5 --pull-window 0.1"),
     ("pulls_unmoved", "--limit 2 --pull-window 0.4999"),
+    ("early_one_lot", "--limit 2.15 --pull-window 0.45"),
+    ("early_pooled", "--limit 1.51 --pull-window 0.25"),
   )
   with_examples(() => {
     expect run_command("- {options} -o plot.svg", input: case_file("{name}.csv"))
