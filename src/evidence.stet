@@ -5,7 +5,7 @@ import ./pooling { Decision, Levels }
 import ./pulls { Window }
 import ./scatter { ScatterTest }
 import ./shelf_life { Extension, ShelfLife, breaks_ties, estimate }
-import ./study { Age, Lot, Span, Study, span_of }
+import ./study { Age, Lot, Months, Span, Study, span_of }
 import ./tolerance { Coverage }
 import ./trend { Band, Confidence }
 
@@ -74,6 +74,12 @@ pub fn analyze(logged: Study, criteria: Criteria) -> Evidence {
   claim if succeeds {
     not is_supported(result.shelf_life.months + 1, scheduled, result.bands, criteria)
       or not is_allowed(result.shelf_life.months + 1, logged, criteria.extension)
+  }
+
+  // Whatever sets the result, the cap is within what every lot allows, as logged and as counted.
+  claim if succeeds {
+    is_cap_allowed(result.shelf_life.cap, logged, criteria.extension)
+      and is_cap_allowed(result.shelf_life.cap, scheduled, criteria.extension)
   }
 
   var found = evaluate(pulls.on_schedule(logged, criteria.pull_window), criteria)
@@ -316,6 +322,13 @@ spec fn ends_first(study: Study, youngest: Size, end: Age) -> Bool {
 
 spec fn is_allowed(months: Int, study: Study, extension: Extension) -> Bool {
   every lot in study.lots { extension.allows(months, lot.span().last) }
+}
+
+spec fn is_cap_allowed(cap: Months, study: Study, extension: Extension) -> Bool {
+  every lot in study.lots {
+    cap.units <= lot.span().last.units + extension.months.units
+      and cap.units * 10_000 <= lot.span().last.units * extension.factor.units
+  }
 }
 
 // A shelf life of 0 promises nothing, so it needs no bound to be within the limit.

@@ -152,3 +152,35 @@ test "a last pull that was tested early is named only if that shortens the shelf
   expect cap_finding(found).detail.starts_with("{opening} The shelf life may go at most 12 months")
   expect (reason(found) == "Set by the allowed extension beyond the data.") == (least < 7.9)
 }
+
+// With a window of 0.25.
+table LastPull | logged: F64 | counted: F64 {
+  too_early    | 11.7        | 11.7
+  earliest     | 11.75       | 12.0
+  early        | 11.9        | 12.0
+  on_time      | 12.0        | 12.0
+  late         | 12.2        | 12.0
+  early_for_18 | 17.75       | 18.0
+}
+
+test "the cap counts from the earliest last month, and names the first lot with it" (
+  pulls: [LastPull; 3],
+) {
+  rows = List.filled_by(3, lot => "L{lot},0,10 L{lot},0,10.2 L{lot},{pulls[lot].logged},9")
+  criteria = Criteria { ..at_least(each(1.0, 9.5, 20.0)), pull_window: 0.25 }
+  finding = cap_finding(analyze(study_of(rows.join(" ")), criteria))
+
+  ends = pulls.map(pull => min(pull.logged, pull.counted))
+  end = ends.sorted()[0]
+  first = ends.find(end) else panic("it's one of them")
+  opening = if pulls.all(pull => end < pull.counted) {
+    "The last pull of lot L{first} was tested early, at month {end}."
+  } else if pulls.all(pull => end == pull.counted) {
+    "The data ends at month {end}."
+  } else {
+    "The shortest record, for lot L{first}, ends at month {end}."
+  }
+
+  expect finding.summary == "Extension cap: {min(end + 12.0, end * 2.0)} months"
+  expect finding.detail.starts_with(opening)
+}
