@@ -1,18 +1,15 @@
 # Notes
 
 ## Open questions
-- May `--pull-window` lengthen the allowed extension? A last pull that's logged at month 11.8 counts
-  as month 12, which would allow 24 months, where the data allows 23.6. The ticket doesn't name the
-  cap, and none of its cases has an early last pull, so rule 3 is kept and the result is 23 months.
-  Retyping the months by hand gives 24.
+None.
 
 SPEC.md names no standard. Where it's silent, the program follows the method of ICH Q1E.
 
 ## Rules that must always hold
 1. The shelf life never runs past the point where a confidence bound first crosses the limit.
 2. The shelf life is rounded down to whole months, and loses no month that the evidence supports.
-3. The shelf life never exceeds the allowed extension beyond any lot's data. With `--pull-window`,
-   that goes for the months as they were logged, and as they're counted.
+3. Neither the shelf life nor the cap that's shown ever exceeds the allowed extension beyond any lot's
+   data. With `--pull-window`, that goes for the months as they were logged, and as they're counted.
 4. Lots share a slope, or a whole line, only when the tests allow it at my thresholds.
 5. When lots can't be pooled, the worst lot sets the result.
 6. A projected stretch is never drawn or described as measured. A stretch is measured only if it lies
@@ -48,10 +45,9 @@ SPEC.md names no standard. Where it's silent, the program follows the method of 
 - With `--scatter-alpha` and several lots, each lot needs a third measurement and some scatter about
   its own line. The first that lacks either is refused by name.
 - A single lot gets a result, with a caution. `--scatter-alpha` changes nothing for it.
-- The cap counts from the last month of the shortest record, even when the lots are pooled.
-- With `--pull-window`, that's its scheduled month, unless the shelf life would then break rule 3.
-  Only then does the cap count from the logged month, and its explanation names the lot that was
-  tested early.
+- The cap counts from the earliest last month of any lot, logged or counted, even when the lots are
+  pooled. Its explanation says "tested early" if that's before every lot's counted last month. Of lots
+  that tie, it names the file's first.
 - Measurements outside the limit raise a caution, and don't cut the result short.
 - The tolerance factor k is right to six significant digits, for confidences up to 0.9999.
 - With `--coverage`, ten lots with 10,000 rows take at most three seconds, even if no bound crosses.

@@ -50,9 +50,8 @@ refused.
 A line counts as measured only between its first and last measurements, both as logged and as counted.
 So a last pull at 11.8 ends the solid line at 11.8, and one at 12.2 ends it at 12.
 
-The window never takes a shelf life past the extension that the logged ages allow. If a lot's last
-pull was tested at month 11.8, the default extension allows 23 months and not 24, and the report says
-why.
+The window never lengthens the extension. If a lot's last pull was tested at month 11.8, the default
+cap is 23.6 months and not 24, even when the bound sets the result, and the report says why.
 
 It exits with 0 when it has a result, even if that's no shelf life, with 1 for data that it refuses,
 2 for a wrong command, an unreadable file or a file that it won't replace, and 3 if it can't write.

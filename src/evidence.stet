@@ -86,9 +86,10 @@ pub fn analyze(logged: Study, criteria: Criteria) -> Evidence {
   found.moved = pulls.count_moved(logged, criteria.pull_window)
   found.measured = measured_both_ways(found.bands, logged, found.is_pooled())
 
-  // A last pull that was tested early mustn't gain a month of extension from being moved.
+  // A last pull that was tested early mustn't gain any extension from being moved.
   (youngest, data_end) = first_to_end(logged)
-  shorter = found.shelf_life.cut_short(data_end, criteria.extension) else return found
+  if data_end >= found.data_end { return found }
+  shorter = found.shelf_life.cut_short(data_end, criteria.extension)
   Evidence { ..found, youngest, data_end, shelf_life: shorter }
 }
 
@@ -100,19 +101,19 @@ fn measured_both_ways(bands: [Band], logged: Study, is_pooled: Bool) -> List<Spa
   })
 }
 
-// The logged months set the cap only if the scheduled ones would allow too much. Nothing else
-// differs, except the measured months.
+// The logged months set the cap if they end sooner, and cut the shelf life only if it would pass
+// that cap. Nothing else differs, except the measured months.
 spec fn Evidence.is_held_to(self, logged: Study, retyped: Evidence) -> Bool {
-  extension = retyped.criteria.extension
-  if is_allowed(retyped.shelf_life.months, logged, extension) {
+  if every lot in logged.lots { retyped.data_end <= lot.span().last } {
     return identical(self, Evidence { ..retyped, moved: @moved, measured: @measured })
   }
 
-  life = ShelfLife {
-    ..retyped.shelf_life,
-    months: @shelf_life.months,
-    limited_by: :extension,
-    cap: @shelf_life.cap,
+  extension = retyped.criteria.extension
+  capped = ShelfLife { ..retyped.shelf_life, cap: @shelf_life.cap }
+  life = if is_allowed(retyped.shelf_life.months, logged, extension) {
+    capped
+  } else {
+    ShelfLife { ..capped, months: @shelf_life.months, limited_by: :extension }
   }
 
   identical(self, Evidence {

@@ -177,26 +177,28 @@ test "with a pull window, the analysis is that of the months as they'd be retype
   expect found.scatter_test == expected.scatter_test and found.decision == expected.decision
   expect found.bands == expected.bands
 
-  // Only the extension still looks at the logged months.
-  var months = expected.shelf_life.months
+  // The extension still looks at the logged months.
+  var months = expected.shelf_life.months, cap = expected.shelf_life.cap
   for lot in logged.lots {
-    last = F64(lot.span().last)
-    while F64(months) > min(last + 12.0, last * 2.0) { months -= 1 }
+    last = lot.span().last
+    cap = min(cap, min(last + 12, last * 2))
+    while F64(months) > F64(cap) { months -= 1 }
   }
 
-  expect found.shelf_life.months == months
-  if months == expected.shelf_life.months { expect found.shelf_life == expected.shelf_life }
+  var life = ShelfLife { ..expected.shelf_life, months, cap }
+  if months < expected.shelf_life.months { life.limited_by = :extension }
+  expect found.shelf_life == life
 }
 
-test "a pull window gains no month of extension from a last pull that was early or late" {
+test "a pull window gains no extension from a last pull that was early or late" {
   (last, extension, cap) = each(
     ("11.8", Extension { months: 12, factor: 2 }, "23.6"),
     ("11.9999", Extension { months: 12, factor: 1000 }, "23.9999"),
     ("11.8", Extension { months: 0, factor: 2 }, "11.8"),
     ("11.8", Extension { months: 1200, factor: 10 }, "118"),
     ("12.2", Extension { months: 1200, factor: 10 }, "120"),
-    // The early pull costs no whole month here, so the cap counts from month 12.
-    ("11.8", Extension { months: 12.5, factor: 1000 }, "24.5"),
+    // The early pull costs no whole month here, but the cap still counts from it.
+    ("11.8", Extension { months: 12.5, factor: 1000 }, "24.3"),
   )
   study = study_of("A,0,10 A,0,10.2 A,12,11 A,12,11.2 B,0,10 B,0,10.2 B,{last},11 B,{last},11.2")
   found = analyze(study, Criteria { ..at_least(1.0), extension, pull_window: 0.25 })

@@ -67,7 +67,9 @@ test "a pull window gives the figure of the retyped months, with one more line a
 
 test "an early last pull keeps its counted month in the markers and the leftover errors" {
   rows = "A,0,9 A,0,11 A,4,7 A,8,3 B,0,10 B,0,12 B,4,8 B,6.5,4 B,8,6"
-  criteria = each(at_least(5.0), testing_scatter(Criteria { ..at_least(1.0), coverage: 0.9 }, 0.99))
+  var criteria =
+    each(at_least(5.0), testing_scatter(Criteria { ..at_least(1.0), coverage: 0.9 }, 0.99))
+  criteria.extension.months = 4.5  // Both caps are then in month 12, and get the same axis.
   logged = study_of(rows.replace(",8,", ",7.8,"))
   shown = page_of(analyze(logged, Criteria { ..criteria, pull_window: 0.2 }))
   retyped = page_of(analyze(study_of(rows), criteria))
@@ -125,6 +127,14 @@ test "the marks are at their months, and the crossing is on the limit" (plan: Pl
     expect (ring.x - ruler.x(F64(step) / 100.0)).abs() < tolerance
     expect (ring.y - limit_start.y).abs() < 1.0  // The crossing's month is rounded down.
   }
+}
+
+test "the cap's mark counts from an early last pull, even if the bound sets the result" {
+  criteria = Criteria { ..at_least(2.15), pull_window: 0.45 }
+  page = page_of(analyze(study_of(samples.inward_pulls), criteria))
+  pole = page.find("cap", "polyline")[0].points[0]
+  expect (pole.x - page.ruler("trend-plot").x(5.2)).abs() < tolerance
+  expect page.find("milestones", "text")[2].words == "Extension cap: 5.2 months"
 }
 
 test "a distant crossing is named, and doesn't squeeze the data" {

@@ -42,11 +42,11 @@ pub data ShelfLife {
 
 pub fn ShelfLife.first_crossing(self) -> Crossing { @crossings[@worst] }
 
-// The shelf life that's left if the data really ends sooner, or none if that costs no whole month.
-pub fn ShelfLife.cut_short(self, data_end: Age, extension: Extension) -> ShelfLife? {
+// The cap and the shelf life that are left if the data really ends sooner.
+pub fn ShelfLife.cut_short(self, data_end: Age, extension: Extension) -> ShelfLife {
   cap = extension.cap(data_end)
   allowed = cap.to_int(:floor)
-  if @months <= allowed { return none }
+  if @months <= allowed { return ShelfLife { ..self, cap } }
   ShelfLife { ..self, months: allowed, limited_by: :extension, cap }
 }
 

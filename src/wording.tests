@@ -139,16 +139,13 @@ test "the cap is explained with the extension that was given" {
   }
 }
 
-test "a last pull that was tested early is named only if that shortens the shelf life" {
+test "a last pull that was tested early is named, even if the bound sets the result" {
   study = study_of("A,0,10 A,0,10.2 A,12.1,9 A,12.1,9.2 B,0,10 B,0,10.2 B,11.8,9 B,11.8,9.2")
-  (least, months, summary, opening) = each(
-    (1.0, 23, "23.6 months", "The last pull of lot B was tested early, at month 11.8."),
-    (7.8, 23, "23.6 months", "The last pull of lot B was tested early, at month 11.8."),
-    (7.9, 23, "24 months", "The data ends at month 12."),
-  )
+  least = each(1.0, 7.8, 7.9)
   found = analyze(study, Criteria { ..at_least(least), pull_window: 0.25 })
-  expect found.shelf_life.months == months
-  expect cap_finding(found).summary == "Extension cap: {summary}"
+  opening = "The last pull of lot B was tested early, at month 11.8."
+  expect found.shelf_life.months == 23
+  expect cap_finding(found).summary == "Extension cap: 23.6 months"
   expect cap_finding(found).detail.starts_with("{opening} The shelf life may go at most 12 months")
   expect (reason(found) == "Set by the allowed extension beyond the data.") == (least < 7.9)
 }
