@@ -48,6 +48,8 @@ test "the owner's cases, word for word" with scenarios {
     ("pulls_unmoved", "--limit 2 --pull-window 0.4999"),
     ("early_one_lot", "--limit 2.15 --pull-window 0.45"),
     ("early_pooled", "--limit 1.51 --pull-window 0.25"),
+    ("no_slope", "--limit 1.5"),
+    ("no_intercept", "--limit 5 --side upper"),
   )
   with_examples(() => {
     expect run_command("- {options} -o plot.svg", input: case_file("{name}.csv"))
