@@ -68,6 +68,8 @@ SPEC.md names no standard. Where it's silent, the program follows the method of 
   a double line. The crossing's ring is on that bound.
 - When lots stand alone, the table has a Scatter column, and the leftover errors show each lot's own
   two standard deviations, in its color and over its months.
+- The table shows 0 where the intercept, or the slope's change over the lot's counted months, is
+  under a trillionth of that lot's largest value, ignoring signs. The fit itself isn't changed.
 - The figure gives the same explanations and table as the report.
 - `--out` replaces its file whole or not at all. A link is judged by the file that it leads to. If the
   data is bad too, it's the refusal of `--out` that's reported.

@@ -3,6 +3,7 @@ import unicode
 import unicode/wrapping
 import ./evidence { Evidence }
 import ./numerals { significant }
+import ./study { Lot }
 import ./wording
 
 const line_width = 80.0
@@ -32,6 +33,8 @@ pub fn lot_table(evidence: Evidence) -> List<List<Text>> {
   for index, lot in evidence.study.lots {
     line = evidence.bands[index].line
     span = lot.span()
+    intercept = if is_noise(line.at(0.0), lot) { 0.0 } else { line.at(0.0) }
+    slope = if is_noise(line.slope * F64(span.last - span.first), lot) { 0.0 } else { line.slope }
     crossing = match evidence.shelf_life.crossings[index] {
       :at_start => "at the start"
       :after(step) => numerals.crossing_months(step)
@@ -42,14 +45,19 @@ pub fn lot_table(evidence: Evidence) -> List<List<Text>> {
       lot.name,
       "{lot.measurements.size}",
       "{F64(span.first)} to {F64(span.last)}",
-      significant(line.at(0.0), 5),
-      significant(line.slope, 4),
+      significant(intercept, 5),
+      significant(slope, 4),
     ]
     if evidence.decision is :alone { cells.push(significant(evidence.bands[index].scatter, 4)) }
     rows.push(cells + [crossing])
   }
 
   rows
+}
+
+// Under a trillionth of a lot's largest value, an amount is only the arithmetic's own rounding.
+fn is_noise(amount: F64, lot: Lot) -> Bool {
+  lot.measurements.any(taken => amount.abs() < taken.value.abs() / 1e12)
 }
 
 fn paragraph(text: Str, indent: Str = "") -> Text {
