@@ -82,14 +82,38 @@ pub fn analyze(logged: Study, criteria: Criteria) -> Evidence {
       and is_cap_allowed(result.shelf_life.cap, scheduled, criteria.extension)
   }
 
+  // A line is measured just where its logged months and its counted ones overlap.
+  claim if succeeds { result.measured.size == logged.lots.size }
+  claim if succeeds and not result.is_pooled() {
+    every lot, span in result.measured {
+      span == scheduled.lots[lot].span().overlap(logged.lots[lot].span())
+    }
+  }
+
+  claim if succeeds and result.is_pooled() {
+    both_ways = span_of(scheduled.measurements()).overlap(span_of(logged.measurements()))
+    every span in result.measured { span == both_ways }
+  }
+
   var found = evaluate(pulls.on_schedule(logged, criteria.pull_window), criteria)
   found.moved = pulls.count_moved(logged, criteria.pull_window)
+  spec counted = found.measured
   found.measured = measured_both_ways(found.bands, logged, found.is_pooled())
+  prove if criteria.pull_window is none {
+    every lot, span in counted { found.measured[lot] == span }
+  }
+
+  prove if criteria.pull_window is none { identical(found.measured, counted) }
 
   // A last pull that was tested early mustn't gain any extension from being moved.
   (youngest, data_end) = first_to_end(logged)
+  proof cap_suits_later_ends(found.shelf_life.cap, found.data_end, scheduled, criteria.extension)
+  proof cap_suits_later_ends(found.shelf_life.cap, found.data_end, logged, criteria.extension)
   if data_end >= found.data_end { return found }
   shorter = found.shelf_life.cut_short(data_end, criteria.extension)
+  prove shorter.cap <= found.shelf_life.cap
+  proof cap_suits_later_ends(shorter.cap, data_end, scheduled, criteria.extension)
+  proof cap_suits_later_ends(shorter.cap, data_end, logged, criteria.extension)
   Evidence { ..found, youngest, data_end, shelf_life: shorter }
 }
 
@@ -175,6 +199,21 @@ fn evaluate(study: Study, criteria: Criteria) -> Evidence {
 
   claim if succeeds { result.bands.size == study.lots.size }
 
+  // Each line is measured from the first of its measurements to the last.
+  claim if succeeds { result.measured.size == study.lots.size }
+  claim if succeeds {
+    every lot, span in result.measured { span == result.bands[lot].line.span }
+  }
+
+  claim if succeeds and not result.is_pooled() {
+    every lot, band in result.bands { band.line.span == study.lots[lot].span() }
+  }
+
+  claim if succeeds and result.is_pooled() {
+    all_lots = span_of(study.measurements())
+    every band in result.bands { band.line.span == all_lots }
+  }
+
   // A coverage adds a tolerance bound to every band, and leaves its edges as they are.
   claim if succeeds {
     every band in result.bands { (band.factors is none) == (criteria.coverage is none) }
@@ -225,10 +264,7 @@ fn evaluate(study: Study, criteria: Criteria) -> Evidence {
 
   // No lot's data ends before that of the one that's called the youngest, and the cap counts from
   // it.
-  claim if succeeds {
-    every lot in study.lots { result.youngest_lot().span().last <= lot.span().last }
-  }
-
+  claim if succeeds { ends_first(study, result.youngest, result.data_end) }
   claim if succeeds {
     result.data_end == result.youngest_lot().span().last and result.moved == 0
   }
@@ -291,7 +327,7 @@ fn own_bands(study: Study, criteria: Criteria) -> List<Band> {
   study.lots.map(lot => scatter.own_fit(lot).bands(criteria.confidence, criteria.coverage)[0])
 }
 
-// The lot whose data ends first, and its last month.
+// The lot whose data ends first, and its last month. Of lots that tie, it's the file's first.
 fn first_to_end(study: Study) -> (Size, Age) {
   claim ends_first(study, result.0, result.1)
 
@@ -319,6 +355,7 @@ spec fn ends_first(study: Study, youngest: Size, end: Age) -> Bool {
   youngest < study.lots.size
     and study.lots[youngest].span().last == end
     and (every lot in study.lots { end <= lot.span().last })
+    and (every earlier in 0..youngest { end < study.lots[earlier].span().last })
 }
 
 spec fn is_allowed(months: Int, study: Study, extension: Extension) -> Bool {
@@ -329,6 +366,14 @@ spec fn is_cap_allowed(cap: Months, study: Study, extension: Extension) -> Bool 
   every lot in study.lots {
     cap.units <= lot.span().last.units + extension.months.units
       and cap.units * 10_000 <= lot.span().last.units * extension.factor.units
+  }
+}
+
+proof fn cap_suits_later_ends(cap: Months, end: Age, study: Study, extension: Extension) {
+  require extension.ends_at(cap, end)
+
+  claim if every lot in study.lots { end <= lot.span().last } {
+    is_cap_allowed(cap, study, extension)
   }
 }
 

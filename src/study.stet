@@ -25,6 +25,11 @@ pub spec fn Span.is_range_of(self, measurements: [Measurement]) -> Bool {
 }
 
 pub fn Span.overlap(self, other: Span) -> Span {
+  claim every month: Age {
+    (result.first <= month <= result.last)
+      == (@first <= month <= @last and other.first <= month <= other.last)
+  }
+
   Span { first: max(@first, other.first), last: min(@last, other.last) }
 }
 
