@@ -1,7 +1,8 @@
 # Notes
 
 ## Open questions
-None.
+- Should a projected stretch start with a gap? One that's under 7 pixels long, as before a first pull
+  at month 0.1, is a single dash, so only its paler band tells it from the solid line beside it.
 
 SPEC.md names no standard. Where it's silent, the program follows the method of ICH Q1E.
 

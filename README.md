@@ -84,8 +84,8 @@ Proved, about the pull window:
   month moves, and none moves by more than the window.
 - No measurement is lost, or changes its lot or its value. Without a window, none changes at all.
 - A study gets the same result as if you had retyped its months, and is refused in the same cases.
-  The one exception is a shelf life that would pass the extension beyond the logged months. Then the
-  cap and the shelf life are cut short, and the lines and bounds stay the same.
+  The exceptions are the months that count as measured, the cap, and a shelf life that would pass the
+  extension beyond the logged months, which is cut short. The lines and bounds stay the same.
 
 Below, months are the scheduled ones unless they're called logged.
 
@@ -97,7 +97,8 @@ Proved, for every study that gets a result:
 - One more month would break one of those two rules, and the result records which. If it would break
   both, that's the bound.
 - The cap is the tighter of the extension's two limits, counted from the lot whose data ends first.
-  It goes by the logged months only if the scheduled ones would allow too long a shelf life.
+  It goes by the logged months if they end sooner, so it never exceeds what any lot allows, as logged
+  or as counted. Of lots that tie, the file's first is picked.
 - Each lot's crossing is where its own bound first leaves the limit, within 200 years.
 - No lot's bound crosses at an earlier hundredth than that of the lot that's picked as the worst. Of
   those that tie, none is further outside the limit, provided that the bounds are numbers.
@@ -113,11 +114,12 @@ Proved, for every study that gets a result:
 - Each lot's band is around its own line, and uses the given confidence, and the chosen fit's scatter
   and degrees of freedom. Its tolerance bound is handed those and the given coverage. That its factor
   k is the right one for them is only tested.
-- A line's measured months run from its lot's first measurement to its last, or over those of all the
-  lots if they're pooled.
+- A line's measured months are those between its first measurement and its last, both as logged and as
+  counted. A pooled line has every lot's measurements.
 - Dividing a line into stretches leaves no gap or overlap. A measured stretch lies within the measured
   months, and a projected one outside them. The projected style has different dashes and a paler
-  shade. That the figure draws each stretch in its style is only tested.
+  shade. That the figure divides each line at its measured months and draws each stretch in its style
+  is only tested, and so is whether a crossing is called measured or projected.
 - The figure and the report are handed the analysis of the study that was read.
 
 Proved, about refusals:
@@ -147,7 +149,7 @@ Only tested:
   truth in 1,000 simulated studies. In case its last digits err, a tolerance bound is held at or
   beyond the bound for the mean, and that's why a coverage provably never lengthens a shelf life.
 - That ten lots with 10,000 rows take under three seconds with a coverage.
-- How little scatter counts as rounding noise.
+- How little scatter counts as rounding noise, and which intercepts and slopes the table shows as 0.
 - The drawing, including that projected stretches are dashed and paler. The tests measure the finished
   SVG against its own axes, and set each line, band and bound beside the matrix regression's. They
   also check that the worst bound passes through the crossing's ring, that tolerance bounds are
@@ -155,5 +157,6 @@ Only tested:
 - The sentences and the table, including that they print the right part of the result.
 - The count of measurements that the pull window moved, and that the report and the figure say nothing
   of a window unless there is one.
-- Reading the CSV, including that no row is lost, and turning the options into thresholds.
+- Reading the CSV, including that no row is lost and that a quote closes on its own line, and turning
+  the options into thresholds.
 - The messages and exit codes, including which lot a refusal names, and saving the file.

@@ -1,5 +1,7 @@
 # Reviews
 
+Bugs 1 to 4 below have since been fixed.
+
 ## 2027-01-08, at 60349ef (after `--pull-window`)
 
 Two bugs, both about files. None was found in the statistics, the pull window or the drawing.
