@@ -1,9 +1,5 @@
 # Notes
 
-## Open questions
-- Should a projected stretch start with a gap? One that's under 7 pixels long, as before a first pull
-  at month 0.1, is a single dash, so only its paler band tells it from the solid line beside it.
-
 SPEC.md names no standard. Where it's silent, the program follows the method of ICH Q1E.
 
 ## Rules that must always hold
@@ -35,7 +31,8 @@ SPEC.md names no standard. Where it's silent, the program follows the method of 
 - Inside quotes, a bare carriage return is a line break too. A quote that never closes gets the same
   message as one that closes on a later line.
 - Lot names and headings are trimmed, lose their invisible characters, and have each run of spaces
-  made one. The case of a lot's name matters.
+  made one. But a name with a control character or a direction mark, such as U+200E, is refused. The
+  case of a lot's name matters.
 - A month is from 0 to 1200, and is cut to four decimal places. A value or a limit is 0, or from
   1e-100 to 1e100 in size. The extension is at most 1200 months, and its factor is from 1 to 1000.
 - The pull window applies after that cut, so 6.00001 isn't counted as moved. Zeros after the window's

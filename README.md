@@ -50,6 +50,9 @@ refused.
 A line counts as measured only between its first and last measurements, both as logged and as counted.
 So a last pull at 11.8 ends the solid line at 11.8, and one at 12.2 ends it at 12.
 
+A projected stretch that's under 7 pixels long, as before a first pull at month 0.1, is a single dash,
+so only its paler band marks it.
+
 The window never lengthens the extension. If a lot's last pull was tested at month 11.8, the default
 cap is 23.6 months and not 24, even when the bound sets the result, and the report says why.
 
