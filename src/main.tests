@@ -50,10 +50,26 @@ test "the owner's cases, word for word" with scenarios {
     ("early_pooled", "--limit 1.51 --pull-window 0.25"),
     ("no_slope", "--limit 1.5"),
     ("no_intercept", "--limit 5 --side upper"),
+    ("short_record", "--limit 1.5 --max-extension 6.5 --max-factor 3"),
+    ("strict_slopes", "--limit 1.7 --slope-alpha 0.99 --confidence 0.975 --max-factor 1.25"),
+    ("outside_window", "--limit 1.5 --pull-window 0.25"),
+    ("just_past_data", "--limit 5.079"),
   )
   with_examples(() => {
     expect run_command("- {options} -o plot.svg", input: case_file("{name}.csv"))
       == CommandResult { stdout: case_file("{name}.txt") }
+  })
+}
+
+test "a spreadsheet's export gets its report, and replaces an earlier figure" with scenarios {
+  export = "\u{feff};;;\r\nValue;Note; LOT ;Month\r\n3.1;\"ok; 1\"\" wide\";A;0\r\n3.0;; A ;3\r\n"
+    + ";;;\r\n2.92;;A;6\r\n2.63;;A;12\r\n"
+  with_examples(() => {
+    write_file("export", export)
+    write_file("plot.svg", "<svg>an earlier figure</svg>\n")
+    expect run_command("export --limit 1.5 -o plot.svg")
+      == CommandResult { stdout: case_file("spreadsheet.txt") }
+    expect read_file("plot.svg") == run_command("export --limit 1.5").stdout
   })
 }
 
@@ -177,6 +193,10 @@ test "bad data is refused with its reason" with scenarios {
   (rows, message) = each(
     ("A,0,3\nA,three,2", "line 3: the month must be a number from 0 to 1200"),
     ("A,0,3\nA,0,2", "lot A was measured at only one month, so it has no trend"),
+    (
+      "A,0,3.1\n\nA,3,2,9\nA,6,2.8\nA,12,2.6\n",
+      "a row has a different number of cells than the header, on line 4",
+    ),
     ("", "there are no measurements"),
     ("A,0,3\nA,3,2", "two measurements for each lot leave none to estimate the scatter from"),
     (
@@ -270,6 +290,13 @@ test "the SVG is printed unless it's saved" with scenarios {
   })
 }
 
+fn not_replaced() -> CommandResult {
+  CommandResult {
+    exit_code: 2,
+    stderr: "shelf-life: --out would overwrite a file that isn't a figure\n",
+  }
+}
+
 test "the measurements are never overwritten" with scenarios {
   with_examples(() => {
     expect run_command("{each("pooled", "-")} --limit 1.5 -o ./pooled", input: pooled)
@@ -330,6 +357,11 @@ test "a study that's written while the input is awaited isn't overwritten" with 
 test "a wrong --out is reported ahead of bad data" with scenarios {
   with_examples(() => {
     expect run_command("- --limit 1.5 -o pooled", input: "lot,value\n").exit_code == 2
+
+    write_file("bad", "lot,value\nA,3.1\n")
+    write_file("notes.txt", "Pouch study\n")
+    expect run_command("bad --limit 1.5 -o notes.txt") == not_replaced()
+    expect read_file("notes.txt") == "Pouch study\n"
   })
 }
 
