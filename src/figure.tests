@@ -1,7 +1,8 @@
 // These tests read the finished SVG, and measure its shapes against its own labeled axes.
 import ./crossing { Limit, Side }
 import ./readback { is_inside, page_of, tolerance }
-import ./evidence { Criteria, analyze }
+import ./analysis { analyze }
+import ./evidence { Criteria }
 import ./panel { lot_color }
 import ./samples { Plan, at_least, study_of, testing_scatter }
 import ./svg { Area }

@@ -4,7 +4,8 @@ import error
 import io
 import system
 import ./crossing { Limit, Side }
-import ./evidence { Criteria, Evidence, analyze }
+import ./analysis { analyze }
+import ./evidence { Criteria, Evidence }
 import ./figure { Labels }
 import ./pooling { Alpha, Levels }
 import ./pulls { Window }

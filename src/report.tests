@@ -1,4 +1,4 @@
-import ./evidence { analyze }
+import ./analysis { analyze }
 import ./samples { at_least, study_of }
 import ./trend { Line }
 

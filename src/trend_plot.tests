@@ -1,7 +1,8 @@
 // These tests set the lines, bounds and bands in the finished SVG beside the textbook's.
 import ./crossing { Limit, Side }
 import ./distributions
-import ./evidence { Criteria, analyze }
+import ./analysis { analyze }
+import ./evidence { Criteria }
 import ./readback { Drawn, Page, Ruler, is_inside, page_of, tolerance }
 import ./samples { Plan, at_least, study_of, testing_scatter }
 import ./shelf_life { Extension }

@@ -1,6 +1,7 @@
 import ./crossing { Limit }
 import ./distributions
-import ./evidence { Criteria, analyze }
+import ./analysis { analyze }
+import ./evidence { Criteria }
 import ./pooling { Levels }
 import ./samples { Plan, at_least, study_of }
 import ./shelf_life { Extension }

@@ -1,8 +1,8 @@
 import random
-import ./crossing { Side, month_at }
+import ./crossing { Limit, Side, month_at }
 import ./distributions
 import ./samples { Level, Plan, at_least, study_of, testing_scatter }
-import ./study { Measurement, Months }
+import ./study { Lot, Measurement }
 import ./textbook { Regression, regress }
 
 fn differs(simpler: Regression, fuller: Regression) -> Bool {

@@ -1,0 +1,61 @@
+// Rules that compare two analyses.
+part of analysis
+
+// Asking for a coverage leaves the pooling alone, and can only shorten the shelf life.
+pub proof fn coverage_never_lengthens(study: Study, criteria: Criteria) {
+  claim if analyze(study, criteria) returns found
+      and analyze(study, Criteria { ..criteria, coverage: none }) returns for_mean {
+    identical(found.scatter_test, for_mean.scatter_test)
+      and identical(found.decision, for_mean.decision)
+      and found.shelf_life.months <= for_mean.shelf_life.months
+  }
+
+  if analyze(study, criteria) returns found
+      and analyze(study, Criteria { ..criteria, coverage: none }) returns for_mean {
+    prove identical(found.decision, for_mean.decision)
+    prove every i, band in for_mean.bands { is_mean_part(band, found.bands[i]) }
+    prove for_mean.shelf_life.months >= 0
+    if found.shelf_life.months > for_mean.shelf_life.months {
+      mean_supports_as_much(
+        found.shelf_life.months,
+        for_mean.shelf_life.months + 1,
+        found.study,
+        found.bands,
+        for_mean.bands,
+        criteria,
+      )
+    }
+  }
+}
+
+spec fn is_mean_part(part: Band, whole: Band) -> Bool {
+  identical(part.line, whole.line)
+    and identical(part.t_times_scatter, whole.t_times_scatter)
+    and part.factors is none
+}
+
+proof fn mean_supports_as_much(
+  months: Int,
+  fewer: Int,
+  study: Study,
+  bands: [Band],
+  means: [Band],
+  criteria: Criteria,
+) {
+  require 0 < fewer <= months <= crossing.horizon_months,
+    is_supported(months, study, bands, criteria)
+  require means.size == bands.size, every i, band in means { is_mean_part(band, bands[i]) }
+
+  claim is_supported(fewer, study, means, criteria)
+}
+
+// A lot that stands alone has the very band and bound that it gets as the only lot in the file.
+pub proof fn alone_is_as_the_only_lot(study: Study, criteria: Criteria, lot: Size) {
+  require lot < study.lots.size
+
+  claim if analyze(study, criteria) returns found
+      and found.decision is :alone
+      and analyze(study.lots[lot].alone(), criteria) returns only {
+    identical(found.bands[lot], only.bands[0])
+  }
+}
