@@ -2,9 +2,10 @@
 import ./crossing { Limit }
 import ./pooling { Decision, Levels }
 import ./pulls { Window }
+import ./reach { DataEnd }
 import ./scatter { ScatterTest }
 import ./shelf_life { Extension, ShelfLife }
-import ./study { Age, Lot, Span, Study }
+import ./study { Lot, Span, Study }
 import ./tolerance { Coverage }
 import ./trend { Band, Confidence }
 
@@ -26,8 +27,7 @@ pub data Evidence {
   decision: Decision,
   bands: List<Band>,     // One for each lot.
   measured: List<Span>,  // The months over which each lot's line isn't a projection.
-  youngest: Size,        // The lot whose data ends first.
-  data_end: Age,         // Its last month, from which the extension counts.
+  data_end: DataEnd,
   shelf_life: ShelfLife,
 }
 
@@ -43,4 +43,4 @@ pub fn Evidence.is_worst(self, lot: Size) -> Bool {
 
 pub fn Evidence.worst_lot(self) -> read Lot { @study.lots[@shelf_life.worst] }
 
-pub fn Evidence.youngest_lot(self) -> read Lot { @study.lots[@youngest] }
+pub fn Evidence.youngest_lot(self) -> read Lot { @study.lots[@data_end.lot] }

@@ -42,14 +42,6 @@ pub data ShelfLife {
 
 pub fn ShelfLife.first_crossing(self) -> Crossing { @crossings[@worst] }
 
-// The cap and the shelf life that are left if the data really ends sooner.
-pub fn ShelfLife.cut_short(self, data_end: Age, extension: Extension) -> ShelfLife {
-  cap = extension.cap(data_end)
-  allowed = cap.to_int(:floor)
-  if @months <= allowed { return ShelfLife { ..self, cap } }
-  ShelfLife { ..self, months: allowed, limited_by: :extension, cap }
-}
-
 pub spec fn ShelfLife.has_crossings_of(self, bands: [Band], limit: Limit) -> Bool {
   @crossings.size == bands.size
     and @worst < bands.size
@@ -71,7 +63,12 @@ pub spec fn ShelfLife.names_its_reason(self) -> Bool {
 }
 
 // `bands` has one for each lot.
-pub fn estimate(bands: [Band], limit: Limit, data_end: Age, extension: Extension) -> ShelfLife {
+pub fn longest_supported(
+  bands: [Band],
+  limit: Limit,
+  data_end: Age,
+  extension: Extension,
+) -> ShelfLife {
   require bands.size > 0
 
   // No lot's bound is outside the limit during the shelf life.

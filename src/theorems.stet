@@ -1,6 +1,45 @@
 // Rules that compare two analyses.
 part of analysis
 
+// A pull window gives what its months would give if they were typed in, held to the logged ones.
+// That both are refused in the same cases is `analyze`'s first claim.
+pub proof fn window_is_as_retyping(logged: Study, criteria: Criteria) {
+  spec scheduled = pulls.on_schedule(logged, criteria.pull_window)
+  spec no_window = Criteria { ..criteria, pull_window: none }
+
+  claim if analyze(logged, criteria) returns found
+      and analyze(scheduled, no_window) returns retyped {
+    has_same_bounds(found, retyped)
+  }
+
+  // The logged months set the cap only if they end sooner.
+  claim if analyze(logged, criteria) returns found
+      and analyze(scheduled, no_window) returns retyped
+      and (every lot in logged.lots { retyped.data_end.month <= lot.span().last }) {
+    identical(found.data_end, retyped.data_end) and identical(found.shelf_life, retyped.shelf_life)
+  }
+
+  // They cut the shelf life only if it would pass that cap.
+  claim if analyze(logged, criteria) returns found
+      and analyze(scheduled, no_window) returns retyped {
+    (life, uncut) = (found.shelf_life, retyped.shelf_life)
+    if is_allowed(uncut.months, logged, criteria.extension) {
+      life.months == uncut.months and life.limited_by == uncut.limited_by
+    } else {
+      life.limited_by == :extension
+    }
+  }
+}
+
+spec fn has_same_bounds(found: Evidence, other: Evidence) -> Bool {
+  identical(found.study, other.study)
+    and identical(found.scatter_test, other.scatter_test)
+    and identical(found.decision, other.decision)
+    and identical(found.bands, other.bands)
+    and identical(found.shelf_life.crossings, other.shelf_life.crossings)
+    and found.shelf_life.worst == other.shelf_life.worst
+}
+
 // Asking for a coverage leaves the pooling alone, and can only shorten the shelf life.
 pub proof fn coverage_never_lengthens(study: Study, criteria: Criteria) {
   claim if analyze(study, criteria) returns found

@@ -163,7 +163,7 @@ fn placing(evidence: Evidence, step: Step) -> Text {
 
 fn cap_finding(evidence: Evidence) -> Finding {
   lot = evidence.youngest_lot()
-  end = evidence.data_end
+  end = evidence.data_end.month
   ends_together = evidence.study.lots.all(other => other.span().last == end)
   subject = if ends_together { "The data" } else { "The shortest record, for lot {lot.name}," }
   ending = if end < lot.span().last {
