@@ -4,7 +4,7 @@ import ./crossing { Limit }
 import ./evidence { Criteria }
 import ./pooling { Alpha, Levels }
 import ./shelf_life { Extension }
-import ./study { Months, Span, Study }
+import ./study { Months, Study }
 import ./trend { Band, Line }
 
 // Reads rows that are separated by spaces.
@@ -72,8 +72,7 @@ pub fn testing_scatter(criteria: Criteria, level: Alpha = 0.5) -> Criteria {
 
 // A band whose edges are `flare` × √(9 + month²) from its line.
 pub fn band_of(start: F64, slope: F64, flare: F64 = 0.0) -> Band {
-  span = Span { first: 0, last: 12 }
-  line = Line { span, count: 1, mean_month: 0.0, mean_value: start, slope, month_spread: 9.0 }
+  line = Line { count: 1, mean_month: 0.0, mean_value: start, slope, month_spread: 9.0 }
   Band { line, scatter: flare, freedom: 2, t_times_scatter: 3.0 * flare }
 }
 

@@ -2,25 +2,19 @@
 import math
 import ./crossing { horizon_months }
 import ./distributions { Freedom }
-import ./study { Lot, Measurement, Span, Study, span_of }
+import ./study { Lot, Measurement, Study }
 import ./tolerance { Coverage, FactorTable, Tolerance }
 
 // What the lots share: nothing, a slope, or a whole line.
 pub type Model = separate | parallel | pooled
 
-// A line through the mean of the `count` measurements in `span`. Those months are as the pull
-// window counts them, so ask `Evidence.measured` where the line is a projection.
+// A line through the mean of `count` measurements.
 pub data Line {
-  span: Span,
   count: Int,
   mean_month: F64,
   mean_value: F64,
   slope: F64,
   month_spread: F64,  // The sum of squared deviations of all the months that the slope rests on.
-}
-
-spec fn Line.rests_on(self, measurements: [Measurement]) -> Bool {
-  @span.is_range_of(measurements) and @count == measurements.size
 }
 
 pub fn Line.at(self, month: F64) -> F64 { @mean_value + @slope * (month - @mean_month) }
@@ -85,11 +79,11 @@ pub fn fit(study: Study, model: Model) -> Fit {
 
   // A line rests on its own lot's measurements, or on those of all the lots if they're pooled.
   claim if succeeds and model != :pooled {
-    every i, lot in study.lots { result.lines[i].rests_on(lot.measurements) }
+    every i, lot in study.lots { result.lines[i].count == lot.measurements.size }
   }
 
   claim if succeeds and model == :pooled {
-    every line in result.lines { line.rests_on(study.measurements()) }
+    every line in result.lines { line.count == study.measurements().size }
   }
 
   // The lots share what the model says, and each keeps the rest of the line that it has alone.
@@ -177,7 +171,7 @@ fn line_through(measurements: [Measurement]) -> Line {
   values = measurements.map(taken => taken.value - mean_value)
   month_spread = math.exact_dot(months, months)
   slope = math.exact_dot(months, values) / month_spread
-  Line { span: span_of(measurements), count, mean_month, mean_value, slope, month_spread }
+  Line { count, mean_month, mean_value, slope, month_spread }
 }
 
 fn mean(numbers: [F64]) -> F64 { math.exact_sum(numbers) / F64(numbers.size) }
