@@ -104,6 +104,8 @@ pub fn analyze(logged: Study, criteria: Criteria) -> Evidence {
   measured = reach.measured_months(logged, counted, chosen.decision.model() == :pooled)
   data_end = reach.earliest_end(logged, counted)
   life = longest_supported(chosen.bands, criteria.limit, data_end.month, criteria.extension)
+  crosses_while_measured =
+    life.first_crossing().is_during(measured[life.worst], chosen.bands[life.worst], criteria.limit)
   Evidence {
     study: counted,
     moved: pulls.count_moved(logged, criteria.pull_window),
@@ -114,6 +116,7 @@ pub fn analyze(logged: Study, criteria: Criteria) -> Evidence {
     measured,
     data_end,
     shelf_life: life,
+    crosses_while_measured,
   }
 }
 

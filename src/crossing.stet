@@ -1,5 +1,5 @@
 // Finds where a confidence bound, or a tolerance bound, first crosses the acceptance limit.
-import ./study { max_month }
+import ./study { Span, max_month }
 import ./trend { Band }
 
 // A lower limit is the least that's acceptable, and an upper limit is the most.
@@ -101,6 +101,15 @@ pub fn Crossing.safe_steps(self) -> Int {
     :after(step) => step + 1
     :not_found => last_step + 1
   }
+}
+
+// Whether the band's bound goes from within the limit to outside it during these months.
+pub fn Crossing.is_during(self, months: Span, band: Band, limit: Limit) -> Bool {
+  :after(step) = self else return false
+
+  // The crossing is rounded down, so the months may end between its step and the next.
+  latest = min(month_at(step + 1), F64(months.last))
+  F64(months.first) <= month_at(step) < latest and not limit.accepts(limit.bound(band, latest))
 }
 
 pub fn first_crossing(band: Band, limit: Limit) -> Crossing {

@@ -5,7 +5,7 @@ import ./pulls { Window }
 import ./reach { DataEnd }
 import ./scatter { ScatterTest }
 import ./shelf_life { Extension, ShelfLife }
-import ./study { Lot, Span, Study }
+import ./study { Lot, Measurement, Span, Study }
 import ./tolerance { Coverage }
 import ./trend { Band, Confidence }
 
@@ -29,6 +29,7 @@ pub data Evidence {
   measured: List<Span>,  // The months over which each lot's line isn't a projection.
   data_end: DataEnd,
   shelf_life: ShelfLife,
+  crosses_while_measured: Bool,  // Whether the worst bound leaves the limit in its measured months.
 }
 
 pub fn Evidence.is_pooled(self) -> Bool { @decision.model() == :pooled }
@@ -44,3 +45,7 @@ pub fn Evidence.is_worst(self, lot: Size) -> Bool {
 pub fn Evidence.worst_lot(self) -> read Lot { @study.lots[@shelf_life.worst] }
 
 pub fn Evidence.youngest_lot(self) -> read Lot { @study.lots[@data_end.lot] }
+
+pub fn Evidence.outside_limit(self) -> List<Measurement> {
+  @study.measurements().filter(taken => not @criteria.limit.accepts(taken.value))
+}

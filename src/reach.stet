@@ -17,13 +17,18 @@ pub fn measured_months(logged: Study, counted: Study, is_pooled: Bool) -> List<S
   )
 }
 
+pub type Ending =
+  | all_together     // Every lot's data ends in the same month.
+  | shortest_record  // Another lot's data goes on longer.
+  | tested_early     // The last pull was tested before the month that it counts for.
+
 // The lot whose data ends first, and its last month, from which the extension counts.
-pub data DataEnd { lot: Size, month: Age }
+pub data DataEnd { lot: Size, month: Age, ending: Ending }
 
 // The logged months count only if they end sooner than every lot's counted ones.
 pub spec fn DataEnd.is_earliest_of(self, logged: Study, counted: Study) -> Bool {
-  if every lot in counted.lots { @month < lot.span().last } {
-    ends_first(logged, @lot, @month)
+  if @ending == :tested_early {
+    ends_first(logged, @lot, @month) and (every lot in counted.lots { @month < lot.span().last })
   } else {
     ends_first(counted, @lot, @month) and (every lot in logged.lots { @month <= lot.span().last })
   }
@@ -33,8 +38,14 @@ pub spec fn DataEnd.is_earliest_of(self, logged: Study, counted: Study) -> Bool 
 pub fn earliest_end(logged: Study, counted: Study) -> DataEnd {
   claim result.is_earliest_of(logged, counted)
 
-  (as_logged, as_counted) = (first_to_end(logged), first_to_end(counted))
-  if as_logged.month < as_counted.month { as_logged } else { as_counted }
+  (logged_lot, logged_end) = first_to_end(logged)
+  (lot, end) = first_to_end(counted)
+  if logged_end < end {
+    return DataEnd { lot: logged_lot, month: logged_end, ending: :tested_early }
+  }
+
+  is_shared = counted.lots.all(other => other.span().last == end)
+  DataEnd { lot, month: end, ending: if is_shared { :all_together } else { :shortest_record } }
 }
 
 // Of lots that tie, it's the file's first.
@@ -45,9 +56,9 @@ spec fn ends_first(study: Study, first: Size, end: Age) -> Bool {
     and (every earlier in 0..first { end < study.lots[earlier].span().last })
 }
 
-fn first_to_end(study: Study) -> DataEnd {
-  claim ends_first(study, result.lot, result.month)
+fn first_to_end(study: Study) -> (Size, Age) {
+  claim ends_first(study, result.0, result.1)
 
   first = study.lots.find_min_by(lot => lot.span().last) else panic("a study has a lot")
-  DataEnd { lot: first, month: study.lots[first].span().last }
+  (first, study.lots[first].span().last)
 }

@@ -1,5 +1,5 @@
 // Explains the evidence in sentences, which the report and the figure share.
-import ./crossing { Step, month_at }
+import ./crossing
 import ./evidence { Evidence }
 import ./numerals { significant }
 import ./pooling { Comparison }
@@ -140,36 +140,28 @@ fn crossing_finding(evidence: Evidence, unit: Str?) -> Finding {
   bound = "The one-sided {confidence} {side.name} {kind}"
   owner = if evidence.is_pooled() { "the pooled lots" } else { "lot {evidence.worst_lot().name}" }
   limit = "the limit of {with_unit("{evidence.criteria.limit.value}", unit)}"
+  placing = if evidence.crosses_while_measured {
+    "within the measured months"
+  } else {
+    "in a projected stretch"
+  }
+
   detail = match evidence.shelf_life.first_crossing() {
     :at_start => "{bound} of {owner} is already {side.outside} {limit} at month 0."
-    :after(step) => "{bound} of {owner} goes {side.outside} {limit}, {placing(evidence, step)}."
+    :after(_) => "{bound} of {owner} goes {side.outside} {limit}, {placing}."
     :not_found => "{bound} stays within {limit} for every lot."
   }
 
   Finding { summary: crossing_summary(evidence), detail }
 }
 
-fn placing(evidence: Evidence, step: Step) -> Text {
-  worst = evidence.shelf_life.worst
-  span = evidence.measured[worst]
-  limit = evidence.criteria.limit
-
-  // The crossing is rounded down, so the measured months may end between its step and the next.
-  latest = min(month_at(step + 1), F64(span.last))
-  is_measured = F64(span.first) <= month_at(step) < latest
-    and not limit.accepts(limit.bound(evidence.bands[worst], latest))
-  if is_measured { "within the measured months" } else { "in a projected stretch" }
-}
-
 fn cap_finding(evidence: Evidence) -> Finding {
-  lot = evidence.youngest_lot()
-  end = evidence.data_end.month
-  ends_together = evidence.study.lots.all(other => other.span().last == end)
-  subject = if ends_together { "The data" } else { "The shortest record, for lot {lot.name}," }
-  ending = if end < lot.span().last {
-    "The last pull of lot {lot.name} was tested early, at month {F64(end)}."
-  } else {
-    "{subject} ends at month {F64(end)}."
+  name = evidence.youngest_lot().name
+  end = F64(evidence.data_end.month)
+  ending = match evidence.data_end.ending {
+    :all_together => "The data ends at month {end}."
+    :shortest_record => "The shortest record, for lot {name}, ends at month {end}."
+    :tested_early => "The last pull of lot {name} was tested early, at month {end}."
   }
 
   extension = evidence.criteria.extension
@@ -191,11 +183,10 @@ fn result_finding(evidence: Evidence) -> Finding {
 // What a reader should know that the result doesn't show.
 pub fn cautions(evidence: Evidence) -> List<Text> {
   var found = List<Text>()
-  limit = evidence.criteria.limit
-  outside = evidence.study.measurements().filter(taken => not limit.accepts(taken.value))
+  outside = evidence.outside_limit()
   if outside.min_by(taken => taken.month) is some(earliest) {
     var caution = "{outside.size.with_noun("measurement is", "measurements are")} "
-      + "{limit.side.outside} the limit, starting at month {F64(earliest.month)}."
+      + "{evidence.criteria.limit.side.outside} the limit, starting at month {F64(earliest.month)}."
     if evidence.criteria.coverage is none {
       caution += " The bound is for the mean, and does not cover single packages."
     }
