@@ -42,7 +42,7 @@ pub fn choose_bands(
   claim if succeeds and levels.scatter is some(level) and study.lots.size > 1 {
     result.scatter_test is some(test)
       and identical(test, scatter.bartlett(study, level))
-      and (result.decision is not :alone) == (test.p > level)
+      and (result.decision is not :alone) == (test.significance.p > level)
   }
 
   claim if succeeds and result.decision is :alone {

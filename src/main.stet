@@ -7,10 +7,11 @@ import ./crossing { Limit, Side }
 import ./analysis { analyze }
 import ./evidence { Criteria, Evidence }
 import ./figure { Labels }
-import ./pooling { Alpha, Levels }
+import ./pooling { Levels }
 import ./pulls { Window }
 import ./report
 import ./shelf_life { Extension, Factor }
+import ./significance { Alpha }
 import ./study { Age, Study, is_in_range, parse_value }
 import ./tolerance { Coverage }
 import ./trend { Confidence }

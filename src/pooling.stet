@@ -2,22 +2,26 @@
 // Both tests need one scatter, so lots that can't share that share nothing.
 import ./distributions { Freedom }
 import ./scatter { ScatterTest }
+import ./significance { Alpha, Significance }
 import ./study { Study }
 import ./trend { Fit, Model }
-
-pub type Alpha = F64 where 0.0 < it < 1.0, "must be above 0 and below 1"
 
 // The significance level of each test. The scatter is only tested on request.
 pub data Levels { scatter: Alpha? = none, slope: Alpha, intercept: Alpha }
 
-// An F test of whether the lots differ. A small p says that they do.
-pub data Comparison { f: F64, numerator: Freedom, denominator: Freedom, p: F64 }
+// An F test of whether the lots differ.
+pub data Comparison { f: F64, numerator: Freedom, denominator: Freedom, significance: Significance }
 
 // Whether this is the test of the simpler model against the fuller one, both fitted to this study.
 spec fn Comparison.is_between(self, study: Study, simpler: Model, fuller: Model) -> Bool {
   trend.fit(study, simpler) returns simpler_fit
     and trend.fit(study, fuller) returns fuller_fit
-    and identical(self, compare(simpler_fit, fuller_fit))
+    and identical(self, compare(simpler_fit, fuller_fit, @significance.level))
+}
+
+// Whether the test was held to this level, and its p-value gives this answer.
+spec fn Comparison.answers(self, level: Alpha, can_share: Bool) -> Bool {
+  @significance.level == level and (@significance.p > level) == can_share
 }
 
 // A decision holds the F tests that led to it.
@@ -43,9 +47,11 @@ pub fn Decision.model(self) -> Model {
 pub spec fn Decision.follows(self, levels: Levels) -> Bool {
   match self {
     :single_lot | :alone => true
-    :separate(slopes) => not slopes.p > levels.slope
-    :parallel(slopes, intercepts) => slopes.p > levels.slope and not intercepts.p > levels.intercept
-    :pooled(slopes, intercepts) => slopes.p > levels.slope and intercepts.p > levels.intercept
+    :separate(slopes) => slopes.answers(levels.slope, can_share: false)
+    :parallel(slopes, intercepts) => slopes.answers(levels.slope, can_share: true)
+      and intercepts.answers(levels.intercept, can_share: false)
+    :pooled(slopes, intercepts) => slopes.answers(levels.slope, can_share: true)
+      and intercepts.answers(levels.intercept, can_share: true)
   }
 }
 
@@ -75,10 +81,10 @@ pub fn decide(study: Study, levels: Levels, scatter_test: ScatterTest? = none) -
   if not scatter.can_share(scatter_test) { return :alone }
   separate = trend.fit(study, :separate)
   parallel = trend.fit(study, :parallel)
-  slopes = compare(parallel, separate)
-  if not slopes.p > levels.slope { return :separate(slopes) }
-  intercepts = compare(trend.fit(study, :pooled), parallel)
-  if intercepts.p > levels.intercept {
+  slopes = compare(parallel, separate, levels.slope)
+  if not slopes.significance.allows_sharing() { return :separate(slopes) }
+  intercepts = compare(trend.fit(study, :pooled), parallel, levels.intercept)
+  if intercepts.significance.allows_sharing() {
     :pooled(slopes, intercepts)
   } else {
     :parallel(slopes, intercepts)
@@ -86,11 +92,14 @@ pub fn decide(study: Study, levels: Levels, scatter_test: ScatterTest? = none) -
 }
 
 // Tests whether the fuller model fits better than the simpler one by more than chance.
-fn compare(simpler: Fit, fuller: Fit) -> Comparison {
+fn compare(simpler: Fit, fuller: Fit, level: Alpha) -> Comparison {
   // The p-value is that of the statistic and the degrees of freedom that are printed beside it.
   claim result.numerator == simpler.freedom - fuller.freedom
     and result.denominator == fuller.freedom
-  claim identical(result.p, distributions.f_tail(result.f, result.numerator, result.denominator))
+  claim identical(
+    result.significance.p,
+    distributions.f_tail(result.f, result.numerator, result.denominator),
+  )
 
   numerator = simpler.freedom - fuller.freedom
 
@@ -98,5 +107,5 @@ fn compare(simpler: Fit, fuller: Fit) -> Comparison {
   gain = max(simpler.squared_error - fuller.squared_error, 0.0)
   f = gain / F64(numerator) / fuller.variance()
   p = distributions.f_tail(f, numerator, fuller.freedom)
-  Comparison { f, numerator, denominator: fuller.freedom, p }
+  Comparison { f, numerator, denominator: fuller.freedom, significance: Significance { p, level } }
 }

@@ -8,7 +8,9 @@ expect decide(study_of(lot_a), usual) is :single_lot
 
 test "identical lots are pooled" {
   decision = decide(study_of("{lot_a} B,0,9 B,0,11 B,4,7 B,4,9"), usual)
-  expect decision is :pooled(slopes, intercepts) and slopes.p == 1.0 and intercepts.p == 1.0
+  expect decision is :pooled(slopes, intercepts)
+    and slopes.significance.p == 1.0
+    and intercepts.significance.p == 1.0
 }
 
 test "a lot that's only shifted shares the slope" {
@@ -34,7 +36,7 @@ fn expect_matches(found: Comparison, simpler: Regression, fuller: Regression) {
   ratio = simpler.squared_error / fuller.squared_error
   expect (found.f - (ratio - 1.0) * F64(found.denominator) / F64(found.numerator)).abs()
     < 1e-6 * ratio
-  expect found.p == distributions.f_tail(found.f, found.numerator, found.denominator)
+  expect found.significance.p == distributions.f_tail(found.f, found.numerator, found.denominator)
 }
 
 test "both F tests match the textbook's" (plan: Plan) {

@@ -2,8 +2,9 @@
 import random
 import ./crossing { Limit }
 import ./evidence { Criteria }
-import ./pooling { Alpha, Levels }
+import ./pooling { Levels }
 import ./shelf_life { Extension }
+import ./significance { Alpha }
 import ./study { Months, Study }
 import ./trend { Band, Line }
 

@@ -1,19 +1,17 @@
 // Asks whether the lots can share one estimate of scatter, by Bartlett's test.
 import ./distributions { Freedom }
-import ./pooling { Alpha }
+import ./significance { Alpha, Significance }
 import ./study { Lot, Study }
 import ./trend { Fit, Unfit }
 
-// A small p says that the lots' scatters differ.
-pub data ScatterTest { chi_square: F64, freedom: Freedom, p: F64, level: Alpha }
-
-pub fn ScatterTest.allows_sharing(self) -> Bool { @p > @level }
+pub data ScatterTest { chi_square: F64, freedom: Freedom, significance: Significance }
 
 // Lots share a scatter unless it was tested and they failed.
 pub fn can_share(test: ScatterTest?) -> Bool {
-  claim result == if test is some(made) { made.p > made.level } else { true }
+  claim result
+    == if test is some(made) { made.significance.p > made.significance.level } else { true }
 
-  test?.allows_sharing() else true
+  test?.significance.allows_sharing() else true
 }
 
 pub type NoOwnScatter = two_measurements(lot: Text) | exact_line(lot: Text)
@@ -52,9 +50,12 @@ pub fn bartlett(study: Study, level: Alpha) -> ScatterTest {
 
   // The p-value is that of the statistic and the degrees of freedom that are printed beside it.
   claim if succeeds {
-    result.level == level
+    result.significance.level == level
       and result.freedom == study.lots.size - 1
-      and identical(result.p, distributions.chi_square_tail(result.chi_square, result.freedom))
+      and identical(
+        result.significance.p,
+        distributions.chi_square_tail(result.chi_square, result.freedom),
+      )
   }
 
   own = study.lots.map(lot => own_fit(lot))
@@ -68,5 +69,6 @@ pub fn bartlett(study: Study, level: Alpha) -> ScatterTest {
 
   // If the scatters are equal, rounding can leave the spread just under zero.
   chi_square = max(spread, 0.0) / correction
-  ScatterTest { chi_square, freedom, p: distributions.chi_square_tail(chi_square, freedom), level }
+  p = distributions.chi_square_tail(chi_square, freedom)
+  ScatterTest { chi_square, freedom, significance: Significance { p, level } }
 }

@@ -4,6 +4,7 @@ import ./evidence { Evidence }
 import ./numerals { significant }
 import ./pooling { Comparison }
 import ./scatter { ScatterTest }
+import ./significance { Significance }
 
 // One step of an explanation.
 pub data Finding { summary: Text, detail: Text }
@@ -63,7 +64,6 @@ pub fn sections(evidence: Evidence, unit: Str?) -> List<Section> {
 }
 
 fn pooling_findings(evidence: Evidence) -> List<Finding> {
-  levels = evidence.criteria.levels
   var findings: List<Finding> = match evidence.decision {
     :single_lot => [Finding { summary: "Nothing to pool", detail: "There is only one lot." }]
     :alone => [
@@ -77,7 +77,7 @@ fn pooling_findings(evidence: Evidence) -> List<Finding> {
       },
     ]
     :separate(slopes) => [
-      test_finding("a slope", slopes, levels.slope),
+      test_finding("a slope", slopes),
       Finding {
         summary: "Can the lots share a whole line? Not tested",
         detail: "Lots whose slopes differ cannot share a line.",
@@ -88,16 +88,16 @@ fn pooling_findings(evidence: Evidence) -> List<Finding> {
       },
     ]
     :parallel(slopes, intercepts) => [
-      test_finding("a slope", slopes, levels.slope),
-      test_finding("a whole line", intercepts, levels.intercept),
+      test_finding("a slope", slopes),
+      test_finding("a whole line", intercepts),
       Finding {
         summary: "Not pooled: parallel lines",
         detail: "The lots age alike but start at different levels, so the worst lot counts.",
       },
     ]
     :pooled(slopes, intercepts) => [
-      test_finding("a slope", slopes, levels.slope),
-      test_finding("a whole line", intercepts, levels.intercept),
+      test_finding("a slope", slopes),
+      test_finding("a whole line", intercepts),
       Finding {
         summary: "Pooled: one line",
         detail: "Neither test found a difference, so one line is fitted to all the lots.",
@@ -111,20 +111,25 @@ fn pooling_findings(evidence: Evidence) -> List<Finding> {
 
 fn scatter_finding(test: ScatterTest) -> Finding {
   statistic = "Bartlett's chi-square({test.freedom}) = {test.chi_square.to_fixed(2)}"
-  sharing_finding("a scatter", statistic, test.p, test.level)
+  sharing_finding("a scatter", statistic, test.significance)
 }
 
-fn test_finding(shared: Str, test: Comparison, level: F64) -> Finding {
+fn test_finding(shared: Str, test: Comparison) -> Finding {
   statistic = "F({test.numerator}, {test.denominator}) = {test.f.to_fixed(2)}"
-  sharing_finding(shared, statistic, test.p, level)
+  sharing_finding(shared, statistic, test.significance)
 }
 
-fn sharing_finding(shared: Str, statistic: Str, p_value: F64, level: F64) -> Finding {
-  (answer, relation) = if p_value > level { ("Yes", "above") } else { ("No", "not above") }
-  p = numerals.p_value(p_value, level)
+fn sharing_finding(shared: Str, statistic: Str, significance: Significance) -> Finding {
+  (answer, relation) = if significance.allows_sharing() {
+    ("Yes", "above")
+  } else {
+    ("No", "not above")
+  }
+
+  p = numerals.p_value(significance.p, significance.level)
   Finding {
     summary: "Can the lots share {shared}? {answer}",
-    detail: "{statistic} and {p}, which is {relation} the threshold of {level}.",
+    detail: "{statistic} and {p}, which is {relation} the threshold of {significance.level}.",
   }
 }
 
