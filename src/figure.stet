@@ -80,22 +80,25 @@ fn section_column(section: Section, x: F64, width: F64) -> Block {
 
 fn lot_table(evidence: Evidence) -> Block {
   rows = report.lot_table(evidence)
+
+  // With one more column, they have to be narrower to leave room for the name.
+  column_width = if report.has_scatter_column(evidence) { 125.0 } else { 140.0 }
   var blocks: List<Block> = [
-    table_row(rows[0], Font { color: svg.muted }),
+    table_row(rows[0], column_width, Font { color: svg.muted }),
     divider(left, right, svg.rule),
   ]
   for lot, cells in rows[1..] {
     symbol = Block { height: 0.0, content: marker(lot, Point { x: left + 6.0, y: 8.5 }) }
     font = Font { weight: if evidence.is_worst(lot) { :bold } else { :normal } }
-    blocks.append([svg.beside([symbol, table_row(cells, font)]), divider(left, right, svg.faint)])
+    row = table_row(cells, column_width, font)
+    blocks.append([svg.beside([symbol, row]), divider(left, right, svg.faint)])
   }
 
   svg.stack(blocks)
 }
 
 // The first cell is a name, which may wrap. The rest are aligned at their right.
-fn table_row(cells: [Text], font: Font) -> Block {
-  column_width = if cells.size > 6 { 125.0 } else { 140.0 }  // That leaves room for the name.
+fn table_row(cells: [Text], column_width: F64, font: Font) -> Block {
   name_start = left + 22.0
   name_end = right - F64(cells.size - 1) * column_width
   var row = svg.paragraph(name_start, name_end - name_start, cells[0], font)

@@ -25,10 +25,13 @@ pub fn render(evidence: Evidence, unit: Str?) -> Text {
   "{text}\n{lots}\n{notes.join("")}"
 }
 
+// Lots that share a scatter have it in a footnote.
+pub fn has_scatter_column(evidence: Evidence) -> Bool { evidence.decision is :alone }
+
 // A row of headings, and then a row for each lot.
 pub fn lot_table(evidence: Evidence) -> List<List<Text>> {
   var headings: List<Text> = ["Lot", "Points", "Months", "Intercept", "Slope/month"]
-  if evidence.decision is :alone { headings.push("Scatter") }
+  if has_scatter_column(evidence) { headings.push("Scatter") }
   var rows: List<List<Text>> = [headings + ["First crossing"]]
   for index, lot in evidence.study.lots {
     line = evidence.bands[index].line
@@ -48,7 +51,7 @@ pub fn lot_table(evidence: Evidence) -> List<List<Text>> {
       significant(intercept, 5),
       significant(slope, 4),
     ]
-    if evidence.decision is :alone { cells.push(significant(evidence.bands[index].scatter, 4)) }
+    if has_scatter_column(evidence) { cells.push(significant(evidence.bands[index].scatter, 4)) }
     rows.push(cells + [crossing])
   }
 
