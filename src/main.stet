@@ -12,9 +12,10 @@ import ./pulls { Window }
 import ./report
 import ./shelf_life { Extension, Factor }
 import ./significance { Alpha }
-import ./study { Age, Study, is_in_range, parse_value }
+import ./study { Age, Study }
 import ./tolerance { Coverage }
 import ./trend { Confidence }
+import ./values { is_in_range, parse_value }
 
 // The limit is read just as a measurement is.
 type LimitValue { number: F64 }
@@ -25,7 +26,7 @@ LimitValue is Shown {
 }
 
 LimitValue is FromText {
-  misfit = "must be a number that's 0, or from 1e-100 to 1e100 in size"
+  misfit = "must be {values.expected}"
   fn read(text: Str) -> LimitValue? { LimitValue { number: try parse_value(text) } }
 }
 

@@ -1,13 +1,10 @@
 // The measurements of an aging study, and how they're read from CSV.
 import csv
 import unicode
+import ./values { parse_number, parse_value }
 
 // A hundred years. A larger month is surely something else, such as a year or a date.
 pub const max_month = 1200
-
-// Within these sizes, a fit's sums of squares can't overflow or vanish.
-const smallest_value = 1e-100
-const largest_value = 1e100
 
 // Months are exact, so that rounding one down never depends on a float's last digit.
 pub type Months = Decimal(4)
@@ -82,7 +79,7 @@ pub fn Study.measurements(self) -> List<Measurement> {
 pub table Column | expected: Str {
   lot            | "named, without control characters"
   month          | "a number from 0 to 1200"
-  value          | "a number that's 0, or from 1e-100 to 1e100 in size"
+  value          | values.expected
 }
 
 pub type ReadError =
@@ -206,27 +203,4 @@ fn as_seen(cell: Str) -> Text {
 // A spreadsheet that works out months from dates gives more places than a Months has.
 fn parse_month(cell: Str) -> Age? {
   Age.of(try Months.from_float(try parse_number(cell), :floor))
-}
-
-// This spells out the range, so that a slip in the constants can't change the claims too.
-pub spec fn is_in_range(value: F64) -> Bool { value == 0.0 or 1e-100 <= value.abs() <= 1e100 }
-
-// Reads a measurement or a limit.
-pub fn parse_value(text: Str) -> F64? {
-  claim if result is some(value) { is_in_range(value) }
-  claim if text.to_float() is some(number) and number != 0.0 and is_in_range(number) {
-    result == number
-  }
-
-  value = try parse_number(text)
-  if value == 0.0 or smallest_value <= value.abs() <= largest_value { value } else { none }
-}
-
-// A number that's too small for a float becomes the smallest one, so that it can't pass for 0.
-fn parse_number(text: Str) -> F64? {
-  number = try text.to_float()
-  lowered = text.lower_ascii()
-  (digits, _) = lowered.cut('e')
-  if number != 0.0 or not digits.chars.any(c => c is '1'..='9') { return number }
-  if text.starts_with("-") { -5e-324 } else { 5e-324 }
 }
