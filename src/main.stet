@@ -12,7 +12,8 @@ import ./pulls { Window }
 import ./report
 import ./shelf_life { Extension, Factor }
 import ./significance { Alpha }
-import ./study { Age, Study }
+import ./study { Age }
+import ./study_csv { read_study }
 import ./tolerance { Coverage }
 import ./trend { Confidence }
 import ./values { is_in_range, parse_value }
@@ -106,7 +107,7 @@ fn run(options: Options) {
   // What's presented is the analysis of the study as it was read, at the thresholds that were
   // given.
   claim before analyze(analyzed, criteria) {
-    Study.from_csv returned analyzed and identical(criteria, options.criteria())
+    read_study returned analyzed and identical(criteria, options.criteria())
   }
 
   claim before analyze(_, criteria) { is_in_range(criteria.limit.value) }
@@ -130,7 +131,7 @@ fn run(options: Options) {
   input = read_input(options) catch e { fail Failure { problem: :bad_command, message: "{e}" } }
 
   text = input.utf8() else fail Failure { problem: :bad_data, message: "the data isn't UTF-8" }
-  found = analyze(Study.from_csv(text), options.criteria()) catch e {
+  found = analyze(read_study(text), options.criteria()) catch e {
     fail Failure { problem: :bad_data, message: "{e}" }
   }
 

@@ -6,12 +6,11 @@ import ./pooling { Levels }
 import ./shelf_life { Extension }
 import ./significance { Alpha }
 import ./study { Months, Study }
+import ./study_csv { read_study }
 import ./trend { Band, Line }
 
 // Reads rows that are separated by spaces.
-pub fn study_of(rows: Str) -> Study {
-  Study.from_csv("lot,month,value\n" + rows.replace(" ", "\n"))
-}
+pub fn study_of(rows: Str) -> Study { read_study("lot,month,value\n" + rows.replace(" ", "\n")) }
 
 // With a window of 0.45, both the first pull and the last count at months that no package reached.
 pub const inward_pulls = "A,0.4,2.88 A,0.4,2.84 A,0.4,2.93 A,1,2.61 A,1,2.65 A,1,2.65 "

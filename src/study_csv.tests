@@ -1,29 +1,31 @@
+import ./study { Span }
+
 fn rows(study: Study) -> List<Text> {
   study.lots.flat_map(lot => lot.measurements.map(m => "{lot.name} {F64(m.month)} {m.value}"))
 }
 
 fn refusal(text: Str) -> Text? {
-  _ = Study.from_csv(text) catch e { return "{e}" }
+  _ = read_study(text) catch e { return "{e}" }
   none
 }
 
 test "rows are grouped by lot, and replicates are kept" {
-  study = Study.from_csv("lot,month,value\nB,6,2\nA,0,3.5\nB,0,-4\nB,6,2\n")
+  study = read_study("lot,month,value\nB,6,2\nA,0,3.5\nB,0,-4\nB,6,2\n")
   expect rows(study) == ["B 6 2", "B 0 -4", "B 6 2", "A 0 3.5"]
   expect study.lots[0].span() == Span { first: 0, last: 6 }
 }
 
 test "a spreadsheet's export is read" {
   text = "\u{feff}Value;Tester; LOT ;Month\r\n 2.5 ;Ann;\"A; east\";2.9589041\r\n\r\n"
-  expect rows(Study.from_csv(text)) == ["A; east 2.9589 2.5"]
+  expect rows(read_study(text)) == ["A; east 2.9589 2.5"]
 }
 
-expect rows(Study.from_csv("lot,month,value\nA,0,1\n, ,\nA,3,2\n")) == ["A 0 1", "A 3 2"]
-expect rows(Study.from_csv("lot,month,value\nA,0,1\n \n")) == ["A 0 1"]
-expect rows(Study.from_csv("lot,month,Unit,value,Unit\nA,0,months,1,N\n")) == ["A 0 1"]
+expect rows(read_study("lot,month,value\nA,0,1\n, ,\nA,3,2\n")) == ["A 0 1", "A 3 2"]
+expect rows(read_study("lot,month,value\nA,0,1\n \n")) == ["A 0 1"]
+expect rows(read_study("lot,month,Unit,value,Unit\nA,0,months,1,N\n")) == ["A 0 1"]
 
 test "names are the same lot if they differ only in spaces or in how an accent is encoded" {
-  study = Study.from_csv("lot,month,value\n\u{e9},0,1\n\u{a0}e\u{301} ,3,2\na,0,3\nA,0,4\n")
+  study = read_study("lot,month,value\n\u{e9},0,1\n\u{a0}e\u{301} ,3,2\na,0,3\nA,0,4\n")
   expect study.lots.map(lot => "{lot.name} {lot.measurements.size}") == ["\u{e9} 2", "a 1", "A 1"]
 }
 
@@ -41,18 +43,15 @@ fn characters_where(is_wanted: fn(Char) -> Bool) -> List<Char> {
 
 test "no invisible character makes another lot or another column" {
   for c in characters_where(unicode.is_default_ignorable) {
-    study = Study.from_csv("lot{c},mon{c}th,{c} value\n\u{e9},0,1\n{c} e{c}\u{301} {c},3,2\n")
+    study = read_study("lot{c},mon{c}th,{c} value\n\u{e9},0,1\n{c} e{c}\u{301} {c},3,2\n")
     expect rows(study) == ["\u{e9} 0 1", "\u{e9} 3 2"] and study.lots.size == 1
-    expect Study.from_csv("lot,month,value\n{c},0,1\n") fails ReadError.bad_cell(
-      line: 2,
-      column: :lot,
-    )
+    expect read_study("lot,month,value\n{c},0,1\n") fails ReadError.bad_cell(line: 2, column: :lot)
   }
 }
 
 test "no kind or number of spaces makes another lot or another column" {
   for c in characters_where(c => c.is_space()) {
-    study = Study.from_csv("lot,{c}month,value{c}\nA 1,0,1\nA{c}1,3,2\nA {c}1,6,3\nA1,0,4\n")
+    study = read_study("lot,{c}month,value{c}\nA 1,0,1\nA{c}1,3,2\nA {c}1,6,3\nA1,0,4\n")
     expect study.lots.map(lot => "{lot.name}: {lot.measurements.size}") == ["A 1: 3", "A1: 1"]
   }
 }
@@ -77,31 +76,31 @@ test "a bad cell is refused with its line and column" {
     ("A,0,1e-101", Column.value),
     ("A,0,1e-400", Column.value),
   )
-  expect Study.from_csv("lot,month,value\nA,0,1\n{row}\n") fails ReadError.bad_cell(
+  expect read_study("lot,month,value\nA,0,1\n{row}\n") fails ReadError.bad_cell(
     line: 3,
     column: column,
   )
 }
 
-expect Study.from_csv("lot,value\nA,1\n") fails ReadError.missing_column(:month)
-expect Study.from_csv(each("", " \n,,\n")) fails ReadError.missing_column(:lot)
-expect Study.from_csv("lot,month,value\n") fails ReadError.no_measurements
+expect read_study("lot,value\nA,1\n") fails ReadError.missing_column(:month)
+expect read_study(each("", " \n,,\n")) fails ReadError.missing_column(:lot)
+expect read_study("lot,month,value\n") fails ReadError.no_measurements
 
 // A decimal comma mustn't be read as the value 2 and a spare cell.
-expect Study.from_csv("lot,month,value\nA,0,2,5\n") fails csv.ParseError { line: 2, .. }
+expect read_study("lot,month,value\nA,0,2,5\n") fails csv.ParseError { line: 2, .. }
 
 test "a file in which measurements could go unread is refused" {
   (text, expected) = each(
     ("lot,month,value,Value\nA,0,1,2\n", csv.ErrorKind.duplicate_column),
     ("lot,month,value\nA,0,1\nA,3\nA,6,2\n", csv.ErrorKind.wrong_cell_count),
   )
-  expect Study.from_csv(text) fails csv.ParseError { kind, .. } and kind == expected
+  expect read_study(text) fails csv.ParseError { kind, .. } and kind == expected
 }
 
-expect Study.from_csv("lot,month,value,note\nA,0,1,\"torn\nA,3,2,\n") fails ReadError.open_quote(2)
+expect read_study("lot,month,value,note\nA,0,1,\"torn\nA,3,2,\n") fails OpenQuote { line: 2 }
 
 test "a row may be of any length" {
-  expect rows(Study.from_csv("lot,month,value,note\nA,0,1,{"x".repeat(1_100_000)}")) == ["A 0 1"]
+  expect rows(read_study("lot,month,value,note\nA,0,1,{"x".repeat(1_100_000)}")) == ["A 0 1"]
 }
 
 type Name = a | b | c
@@ -109,7 +108,7 @@ type Name = a | b | c
 test "every row reaches its own lot" (written: List<(Name, u8, i16)>) {
   if written.is_empty() { return }
   lines = written.map(((lot, month, value)) => "{lot.name},{month},{value}\n")
-  study = Study.from_csv(("lot,month,value\n" + lines.join("")).replace(",", each(",", ";", "\t")))
+  study = read_study(("lot,month,value\n" + lines.join("")).replace(",", each(",", ";", "\t")))
   expect rows(study).sorted()
     == written.map(((lot, month, value)) => "{lot.name} {month} {value}").sorted()
 }
@@ -140,7 +139,7 @@ test "whatever quotes the notes have, every row is read or the file is refused" 
           + line_with(["A", "0", "1"], place, first.text, separator)
           + line_with(["B", "3", "2"], place, "", separator)
           + line_with(["C", "6", "3"], place, last.text, separator)
-        study = Study.from_csv(text) catch _ {
+        study = read_study(text) catch _ {
           expect [heading, first, last].any(note => note is not :plain | :quoted)
           continue
         }
@@ -201,7 +200,7 @@ test "blank rows change nothing, wherever they are" (blanks: List<(Place, List<B
     text += line.replace(",", separator)
   }
 
-  expect rows(Study.from_csv(text)) == ["A 0 1", "B 3 2"]
+  expect rows(read_study(text)) == ["A 0 1", "B 3 2"]
 }
 
 table Heading | text: Str {
@@ -224,8 +223,8 @@ test "other columns change nothing, but one that's read can't come twice" (
     row.insert(place, "7")
   }
 
-  expect rows(Study.from_csv("{header.join(separator)}\n{row.join(separator)}\n")) == ["A 0 1"]
+  expect rows(read_study("{header.join(separator)}\n{row.join(separator)}\n")) == ["A 0 1"]
 
   doubled = line_with(header, 3, repeated.name, separator) + line_with(row, 3, "7", separator)
-  expect Study.from_csv(doubled) fails csv.ParseError { line: 1, kind: :duplicate_column }
+  expect read_study(doubled) fails csv.ParseError { line: 1, kind: :duplicate_column }
 }
