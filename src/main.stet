@@ -73,12 +73,6 @@ table Problem | exit_code: u8 {
 
 type Failure { problem: Problem, message: Text }
 
-fn read_input(options: Options) -> List<u8> {
-  input = io.reader_or_stdin(options.file.path()).read_all()
-  refuse_to_overwrite(options.out)
-  input
-}
-
 // Writing to one of these replaces nothing, even if the shell has redirected it to a file.
 const output_streams: [Str; 4] = ["/dev/stdout", "/dev/stderr", "/dev/fd/1", "/dev/fd/2"]
 
@@ -128,7 +122,13 @@ fn run(options: Options) {
   // Whatever feeds the input may write that file too, so the check waits for the input to end.
   claim before refuse_to_overwrite(_) { io.Reader.read_all returned _ }
 
-  input = read_input(options) catch e { fail Failure { problem: :bad_command, message: "{e}" } }
+  input = io.reader_or_stdin(options.file.path()).read_all() catch e {
+    fail Failure { problem: :bad_command, message: "{e}" }
+  }
+
+  refuse_to_overwrite(options.out) catch e {
+    fail Failure { problem: :bad_command, message: "{e}" }
+  }
 
   text = input.utf8() else fail Failure { problem: :bad_data, message: "the data isn't UTF-8" }
   found = analyze(read_study(text), options.criteria()) catch e {

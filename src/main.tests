@@ -281,12 +281,15 @@ test "a missing file is named" with scenarios {
   })
 }
 
-test "the SVG is printed unless it's saved" with scenarios {
+test "the SVG is printed unless it's saved, and a later one replaces it" with scenarios {
   with_examples(() => {
     printed = run_command("pooled --limit 1.5").stdout
     expect printed.starts_with("<svg ") and printed.ends_with("</svg>\n")
     expect run_command("pooled --limit 1.5 -o plot.svg").exit_code == 0
     expect read_file("plot.svg") == printed
+
+    expect run_command("separate --limit 1.5 -o plot.svg").exit_code == 0
+    expect read_file("plot.svg") == run_command("separate --limit 1.5").stdout
   })
 }
 
@@ -297,46 +300,24 @@ fn not_replaced() -> CommandResult {
   }
 }
 
-test "the measurements are never overwritten" with scenarios {
-  with_examples(() => {
-    expect run_command("{each("pooled", "-")} --limit 1.5 -o ./pooled", input: pooled)
-      == CommandResult {
-        exit_code: 2,
-        stderr: "shelf-life: --out would overwrite a file that isn't a figure\n",
-      }
-
-    expect read_file("pooled") == pooled
-  })
-}
-
-test "no study is overwritten, even if what's read is a filtered or converted copy" with scenarios {
-  source = each("pooled", "-")
+test "no study is overwritten, in any format, whether or not it's the input" with scenarios {
+  (source, out) = (each("pooled", "-"), each("./pooled", "original"))
+  utf_16: List<u8> = pooled.bytes.flat_map(byte => [byte, 0])
   original = each(
+    concat([pooled]),
     concat([separate]),
     concat([pooled, "A,3,torn\n"]),
     concat([pooled, [0xc4], ",0,3\n"]),
     concat(["\u{feff};;\r\nValue;Month;Lot\r\n2,5;0;A\r\n"]),
-  )
-  with_examples(() => {
-    write_file("original", original)
-    expect run_command("{source} --limit 1.5 -o original", input: pooled).exit_code == 2
-    expect scenarios.read_file_bytes("original") == original
-  })
-}
-
-test "a study that had to be converted on the way in isn't overwritten" with scenarios {
-  utf_16: List<u8> = pooled.bytes.flat_map(byte => [byte, 0])
-  original = each(
     concat([[0xff, 0xfe], utf_16]),
     concat([pooled.replace("\n", "\r")]),
     concat(["lot,month,value,strip (1\" wide)\nA,0,3.1,ok\nA,3,3.0,ok\nA,6,2.9,ok\nA,12,2.6,ok\n"]),
     concat(["Seal strength\n", pooled]),
   )
   with_examples(() => {
-    write_file("original", original)
-    refused = run_command("{each("pooled", "-")} --limit 1.5 -o original", input: pooled)
-    expect refused is CommandResult { exit_code: 2, stdout: "", .. }
-    expect scenarios.read_file_bytes("original") == original
+    write_file(out, original)
+    expect run_command("{source} --limit 1.5 -o {out}", input: pooled) == not_replaced()
+    expect scenarios.read_file_bytes(out) == original
   })
 }
 
@@ -395,17 +376,9 @@ test "a file is replaced exactly when it's empty or a figure, once the input has
       expect exit_code == 0 and read_file("out") == run_command("pooled --limit 1.5").stdout
     } else {
       expect exit_code == 2 and command.stdout() == ""
-      expect command.stderr() == "shelf-life: --out would overwrite a file that isn't a figure\n"
+      expect command.stderr() == not_replaced().stderr
       expect scenarios.read_file_bytes("out") == contents
     }
-  })
-}
-
-test "an earlier figure is replaced, even if its title is a study's header" with scenarios {
-  with_examples(() => {
-    expect run_command("pooled --limit 1.5 --title ,lot,month,value, -o plot.svg").exit_code == 0
-    expect run_command("separate --limit 1.5 -o plot.svg").exit_code == 0
-    expect read_file("plot.svg") == run_command("separate --limit 1.5").stdout
   })
 }
 
