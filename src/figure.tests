@@ -20,7 +20,9 @@ test "every measurement and residual is drawn where the axes say, in its lot's c
   plot = each("trend-plot", "residual-plot")
   ruler = page.ruler(plot)
   var markers = page.find(plot, "path")
-  expect markers.all(drawn => is_in_view(drawn.points[0], page.area(plot)))
+  area = page.area(plot)
+  expect area.left == left and area.right == right
+  expect markers.all(drawn => is_in_view(drawn.points[0], area))
   for index, lot in found.study.lots {
     for taken in lot.measurements {
       drawn = markers.remove(0)
@@ -77,31 +79,6 @@ test "an early last pull keeps its counted month in the markers and the leftover
   for class in ["measurements", "residual-plot"] {
     expect shown.elements.filter(drawn => drawn.classes.has(class))
       == retyped.elements.filter(drawn => drawn.classes.has(class))
-  }
-}
-
-test "a line is solid where it was measured, and dashed everywhere else" (plan: Plan) {
-  found = analyze(plan.study(), at_least(8.5))
-  page = page_of(found)
-  ruler = page.ruler("trend-plot")
-  for index, lot in found.study.lots {
-    color = if found.is_pooled() { svg.ink } else { lot_color(index) }
-    basis = if found.is_pooled() { found.study.measurements() } else { lot.measurements }
-    measured = basis.map(taken => ruler.x(F64(taken.month))).sorted()
-    (first, last) = (measured[0], measured[measured.size - 1])
-    var length = 0.0
-    for line in page.find("trend", "polyline").filter(line => line.get("stroke") == color) {
-      (from, to) = (line.points[0].x, line.points[line.points.size - 1].x)
-      length += to - from
-      if line.get("stroke-dasharray") == "none" {
-        expect first - tolerance < from and to < last + tolerance
-      } else {
-        expect to < first + tolerance or last - tolerance < from
-      }
-    }
-
-    // The trend and its bound each run the whole width.
-    expect (length - 2.0 * (right - left)).abs() < tolerance
   }
 }
 

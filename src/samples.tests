@@ -54,9 +54,9 @@ pub fn Plan.logged(self) -> Study {
 }
 
 // The first and last months that a lot's line was measured at, both as logged and as counted.
-pub fn Plan.measured_months(self, lot: Size, is_pooled: Bool) -> (F64, F64) {
+pub fn measured_months(logged: Study, counted: Study, lot: Size, is_pooled: Bool) -> (F64, F64) {
   var first = 0.0, last = F64.infinity()
-  for study in [@logged(), @study()] {
+  for study in [logged, counted] {
     basis = if is_pooled { study.measurements() } else { study.lots[lot].measurements }
     months = basis.map(taken => F64(taken.month)).sorted()
     (first, last) = (max(first, months[0]), min(last, months[months.size - 1]))

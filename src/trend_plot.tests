@@ -49,10 +49,12 @@ fn is_dashed(line: Drawn) -> Bool {
 
 const unseen = 0.35  // In pixels. It's half the width of the thinnest bound.
 
-fn analyze_plan(plan: Plan, side: Side) -> Evidence {
+fn criteria_for(side: Side) -> Criteria {
   limit = Limit { side, value: if side == :lower { 8.5 } else { 13.5 } }
-  analyze(plan.study(), Criteria { ..at_least(0.0), limit, confidence: 0.975 })
+  Criteria { ..at_least(0.0), limit, confidence: 0.975 }
 }
+
+fn analyze_plan(plan: Plan, side: Side) -> Evidence { analyze(plan.study(), criteria_for(side)) }
 
 fn expect_traces(ruler: Ruler, points: [Point], value_at: fn(F64) -> F64) {
   expect points.map(point => point.x).is_sorted()
@@ -105,58 +107,55 @@ test "each lot's line, band and bound are drawn where the textbook puts them" (
   expect_textbook_shapes(analyze_plan(plan, side))
 }
 
-test "a projected stretch has a paler band and dashed lines" (plan: Plan, side: Side) {
-  found = analyze_plan(plan, side)
-  page = page_of(found)
+// A lot's lines are solid from month `first` to `last`. Over the rest of the plot's width they're
+// dashed, and its band is paler.
+fn expect_solid_between(page: Page, found: Evidence, lot: Size, first: F64, last: F64) {
   ruler = page.ruler("trend-plot")
-  for index, lot in found.study.lots {
-    basis = if found.is_pooled() { found.study.measurements() } else { lot.measurements }
-    places = basis.map(taken => ruler.x(F64(taken.month))).sorted()
-    var parts = shapes_of(page, found, index)
-    measured = parts.remove(if places[0] == ruler.x(0.0) { 0 } else { 1 })
-    (from, to) = ends_of(measured.band.points.sorted_by(point => point.x))
-    expect (from - places[0]).abs() < tolerance and (to - places[places.size - 1]).abs() < tolerance
-    expect not is_dashed(measured.line) and not is_dashed(measured.bound)
-    expect not parts.is_empty()
-    for projected in parts {
-      expect 0.0 < opacity_of(projected.band) <= opacity_of(measured.band) / 2.0
-      expect is_dashed(projected.line) and is_dashed(projected.bound)
+  parts = shapes_of(page, found, lot)
+  solid = if first == 0.0 { 0 } else { 1 }
+  area = page.area("trend-plot")
+  var borders: List<F64> = [ruler.x(first), ruler.x(last), area.right]
+  if solid == 1 { borders.insert(0, area.left) }
+  expect parts.size == borders.size - 1
+
+  for index, part in parts {
+    (from, to) = ends_of(part.band.points.sorted_by(point => point.x))
+    expect (from - borders[index]).abs() < tolerance and (to - borders[index + 1]).abs() < tolerance
+
+    var lines: List<Drawn> = [part.line, part.bound]
+    if found.criteria.coverage is not none { lines.push(tolerance_lines(page, found, lot)[index]) }
+    expect lines.all(line => ends_of(line.points) == (from, to))
+    if index == solid {
+      expect lines.all(line => line.get("stroke-dasharray") == "none")
+    } else {
+      expect lines.all(is_dashed)
+      expect 0.0 < opacity_of(part.band) <= opacity_of(parts[solid].band) / 2.0
     }
   }
 }
 
-test "with a pull window, only months that were measured both ways are solid" (plan: Plan) {
+test "a line is solid only where it was measured, both as logged and as counted" (
+  plan: Plan,
+  side: Side,
+) {
   with_options = testing_scatter(Criteria { ..at_least(7.0), coverage: 0.9 })
-  criteria = Criteria { ..each(at_least(8.5), with_options), pull_window: 0.25 }
-  found = analyze(plan.logged(), criteria)
+  (logged, criteria) = each(
+    (plan.study(), at_least(8.5)),
+    (plan.study(), criteria_for(side)),
+    (plan.logged(), Criteria { ..at_least(8.5), pull_window: 0.25 }),
+    (plan.logged(), Criteria { ..with_options, pull_window: 0.25 }),
+  )
+  found = analyze(logged, criteria)
   page = page_of(found)
-  ruler = page.ruler("trend-plot")
-  for lot in 0..found.study.lots.size {
-    (first, last) = plan.measured_months(lot, found.is_pooled())
-    parts = shapes_of(page, found, lot)
-    solid = if first == 0.0 { 0 } else { 1 }
-    (from, to) = ends_of(parts[solid].line.points)
-    expect (from - ruler.x(first)).abs() < tolerance and (to - ruler.x(last)).abs() < tolerance
-    for index, part in parts {
-      ends = ends_of(part.band.points.sorted_by(point => point.x))
-      var lines: List<Drawn> = [part.line, part.bound]
-      if criteria.coverage is not none { lines.push(tolerance_lines(page, found, lot)[index]) }
-      expect lines.all(line => ends_of(line.points) == ends and is_dashed(line) == (index != solid))
-      expect index == solid or opacity_of(part.band) <= opacity_of(parts[solid].band) / 2.0
-    }
+  for lot in 0..logged.lots.size {
+    (first, last) = samples.measured_months(logged, plan.study(), lot, found.is_pooled())
+    expect_solid_between(page, found, lot, first, last)
   }
 }
 
 test "months that no package reached are dashed, though a pull counts there" {
-  criteria = Criteria { ..at_least(2.15), pull_window: 0.45 }
-  found = analyze(study_of(samples.inward_pulls), criteria)
-  page = page_of(found)
-  ruler = page.ruler("trend-plot")
-  parts = shapes_of(page, found, 0)
-  expect parts.map(part => is_dashed(part.line)) == [true, false, true]
-
-  (from, to) = ends_of(parts[1].line.points)
-  expect (from - ruler.x(0.4)).abs() < tolerance and (to - ruler.x(2.6)).abs() < tolerance
+  found = analyze(study_of(samples.inward_pulls), Criteria { ..at_least(2.15), pull_window: 0.45 })
+  expect_solid_between(page_of(found), found, 0, 0.4, 2.6)
 }
 
 test "the legend's two lines are the plot's" {

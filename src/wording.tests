@@ -60,7 +60,12 @@ test "with a pull window, a crossing is called measured only where it was both w
     least = band.lower(F64([span.first, span.last][end]) + offset)
     found = analyze(plan.logged(), Criteria { ..at_least(least), pull_window: 0.25 })
     :after(step) = found.shelf_life.first_crossing() else continue
-    (first, last) = plan.measured_months(found.shelf_life.worst, found.is_pooled())
+    (first, last) = samples.measured_months(
+      plan.logged(),
+      plan.study(),
+      found.shelf_life.worst,
+      found.is_pooled(),
+    )
     expect crossing_finding(found, none).detail.ends_with("within the measured months.")
       == (first <= F64(step) / 100.0 < last)
   }
