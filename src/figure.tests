@@ -244,56 +244,40 @@ table OddConfidence | level: F64 {
   most              | 0.9999999999999999
 }
 
-test "extreme input is refused, or drawn with finite coordinates" (
-  first: [(OddMonth, OddValue); 3],
-  second: [(OddMonth, OddValue); 2]?,
-  side: Side,
-  limit: OddValue,
-  confidence: OddConfidence,
-) {
-  var rows = first.map(((month, value)) => "A,{month.text},{value.number}")
-  if second is some(more) {
-    rows += more.map(((month, value)) => "B,{month.text},{value.number}")
-  }
+table OddCoverage | share: F64 {
+  least           | 0.5000000000000001
+  most            | 0.9999
+}
 
+fn expect_refused_or_finite(rows: [Text], criteria: Criteria) {
   study = study_of(rows.join(" "))
-  criteria = Criteria {
-    ..at_least(0.0),
-    limit: Limit { side, value: limit.number },
-    confidence: confidence.level,
-  }
-
   found = analyze(study, criteria) catch _ { return }
   page = page_of(found)
   expect page.find("measurements", "path").size == 2 * rows.size
   expect page.elements.all(drawn => not drawn.words.contains("NaN"))
 }
 
-table OddCoverage | share: F64 {
-  least           | 0.5000000000000001
-  most            | 0.9999
-}
-
-test "with the options too, extreme input is refused or drawn with finite coordinates" (
-  values: [OddValue; 6],
-  months: [OddMonth; 2],
+test "extreme input is refused, or drawn with finite coordinates" (
+  cells: [(OddMonth, OddValue); 6],
   side: Side,
   limit: OddValue,
   confidence: OddConfidence,
   coverage: OddCoverage,
   tests_scatter: Bool,
 ) {
-  rows = List.filled_by(6, i => "L{i / 3},{months[i % 2].text},{values[i].number}")
-  var criteria = Criteria {
+  plain = Criteria {
     ..at_least(0.0),
     limit: Limit { side, value: limit.number },
     confidence: confidence.level,
-    coverage: coverage.share,
   }
 
-  if tests_scatter { criteria = testing_scatter(criteria) }
-  found = analyze(study_of(rows.join(" ")), criteria) catch _ { return }
-  page = page_of(found)
-  expect page.find("measurements", "path").size == 12
-  expect page.elements.all(drawn => not drawn.words.contains("NaN"))
+  var with_options = Criteria { ..plain, coverage: coverage.share }
+  if tests_scatter { with_options = testing_scatter(with_options) }
+
+  // The first three rows are one lot's, and any more are another's.
+  rows = List.filled_by(6, i => "L{i / 3},{cells[i].0.text},{cells[i].1.number}")
+  in_two_months = List.filled_by(6, i => "L{i / 3},{cells[i % 2].0.text},{cells[i].1.number}")
+  expect_refused_or_finite(rows[..3], plain)
+  expect_refused_or_finite(rows[..5], plain)
+  expect_refused_or_finite(in_two_months, with_options)
 }
