@@ -4,7 +4,7 @@ import ./readback { is_inside, page_of, tolerance }
 import ./analysis { analyze }
 import ./evidence { Criteria }
 import ./panel { lot_color }
-import ./samples { Plan, at_least, study_of, testing_scatter }
+import ./samples { Plan, at_least, lot_a, study_of, testing_scatter }
 import ./svg { Area }
 import ./textbook
 
@@ -116,7 +116,7 @@ test "the cap's mark counts from an early last pull, even if the bound sets the 
 }
 
 test "a distant crossing is named, and doesn't squeeze the data" {
-  page = page_of(analyze(study_of("A,0,9 A,0,11 A,4,7 A,4,9"), at_least(-500.0)))
+  page = page_of(analyze(study_of(lot_a), at_least(-500.0)))
   expect page.find("crossing", "circle").is_empty()
   expect page.find("milestones", "text").map(label => label.words) == [
     "Shelf life: 8 months",
@@ -140,12 +140,12 @@ test "the legend names a worst lot only if the lots aren't pooled" {
     ("B,0,5 B,0,7 B,4,3 B,4,5", "B (worst lot)"),
     ("B,0,9 B,0,11 B,4,7 B,4,9", "B"),
   )
-  page = page_of(analyze(study_of("A,0,9 A,0,11 A,4,7 A,4,9 {lot_b}"), at_least(1.0)))
+  page = page_of(analyze(study_of("{lot_a} {lot_b}"), at_least(1.0)))
   expect page.find("legend", "text")[..2].map(drawn => drawn.words) == ["A", label]
 }
 
 test "every part of the page names the same worst lot, wherever the file lists it" {
-  var lots: List<Text> = ["A,0,9 A,0,11 A,4,7 A,4,9", "B,0,10 B,0,12 B,4,8 B,4,10"]
+  var lots: List<Text> = [lot_a, "B,0,10 B,0,12 B,4,8 B,4,10"]
   lots.insert(each(0..=2), each("W,0,9 W,0,11 W,4,1 W,4,3", "W,0,4 W,0,6 W,4,2 W,4,4"))
   page = page_of(analyze(study_of(lots.join(" ")), at_least(2.0)))
   shown = page.elements.map(drawn => drawn.words).join(" ")
@@ -178,7 +178,7 @@ test "a lot has the same marker in both plots, the legend and the table" (plan: 
 
 test "the legend's band has its bound on the limit's side" (side: Side) {
   criteria = Criteria { ..at_least(0.0), limit: Limit { side, value: 5.0 }, confidence: 0.975 }
-  page = page_of(analyze(study_of("A,0,9 A,0,11 A,4,7 A,4,9"), criteria))
+  page = page_of(analyze(study_of(lot_a), criteria))
   heights = page.find("legend", "polygon")[0].points.map(corner => corner.y)
   edge = if side == :lower { heights.max() } else { heights.min() }
   expect edge == page.find("legend", "polyline")[2].points[0].y

@@ -24,7 +24,8 @@ test "the whole report, from a file or from standard input" with scenarios {
   })
 }
 
-// Each case is a study, and the report that the owner asked for.
+// Each case is a study, and the report that the owner asked for. Cases such as pulls.moved and
+// pulls.as_logged share the study that's named before the dot.
 const cases = embed "../test/cases/"
 
 fn case_file(name: Str) -> Text {
@@ -40,8 +41,8 @@ test "the owner's cases, word for word" with scenarios {
     ("noisy_lot", "--limit 1.5 --scatter-alpha 0.05"),
     ("noisy_upper", "--limit 5 --side upper --coverage 0.99 --scatter-alpha 0.05"),
     ("equal_scatter", "--limit 1.5 --coverage 0.9 --scatter-alpha 0.05"),
-    ("pulls_moved", "--limit 1.5 --pull-window 0.25 --unit 'N/15 mm'"),
-    ("pulls_as_logged", "--limit 1.5 --unit 'N/15 mm'"),
+    ("pulls.moved", "--limit 1.5 --pull-window 0.25 --unit 'N/15 mm'"),
+    ("pulls.as_logged", "--limit 1.5 --unit 'N/15 mm'"),
     ("pulls_alone", "--limit 1.8 --coverage 0.9 --scatter-alpha 0.05 --pull-window 0.2"),
     ("pulls_edge", "--limit 5 --side upper --pull-window 0.25"),
     ("pulls_capped", "--limit 1.5 --pull-window 0.1"),
@@ -55,8 +56,9 @@ test "the owner's cases, word for word" with scenarios {
     ("outside_window", "--limit 1.5 --pull-window 0.25"),
     ("just_past_data", "--limit 5.079"),
   )
+  (study_name, _) = name.cut('.')
   with_examples(() => {
-    expect run_command("- {options} -o plot.svg", input: case_file("{name}.csv"))
+    expect run_command("- {options} -o plot.svg", input: case_file("{study_name}.csv"))
       == CommandResult { stdout: case_file("{name}.txt") }
   })
 }

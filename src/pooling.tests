@@ -1,8 +1,7 @@
-import ./samples { Plan, study_of }
+import ./samples { Plan, lot_a, study_of }
 import ./textbook { Regression }
 
 const usual = Levels { slope: 0.25, intercept: 0.25 }
-const lot_a = "A,0,9 A,0,11 A,4,7 A,4,9"
 
 expect decide(study_of(lot_a), usual) is :single_lot
 

@@ -12,6 +12,9 @@ import ./trend { Band, Line }
 // Reads rows that are separated by spaces.
 pub fn study_of(rows: Str) -> Study { read_study("lot,month,value\n" + rows.replace(" ", "\n")) }
 
+// The line is 10 - month / 2, and each value is 1 away from it.
+pub const lot_a = "A,0,9 A,0,11 A,4,7 A,4,9"
+
 // With a window of 0.45, both the first pull and the last count at months that no package reached.
 pub const inward_pulls = "A,0.4,2.88 A,0.4,2.84 A,0.4,2.93 A,1,2.61 A,1,2.65 A,1,2.65 "
   + "A,2,2.3 A,2,2.5 A,2,2.28 A,2.6,2.21 A,2.6,2.19 A,2.6,2.3"

@@ -1,8 +1,6 @@
 import random
-import ./samples { Plan, study_of }
+import ./samples { Plan, lot_a, study_of }
 import ./textbook
-
-const lot_a = "A,0,9 A,0,11 A,4,7 A,4,9"
 
 test "Bartlett's test, worked by hand" {
   // The variances are 2 and 18, with 2 degrees of freedom each, so the correction is 1 + 1/4.

@@ -1,9 +1,9 @@
-import ./samples { Plan, study_of }
+import ./samples { Plan, lot_a, study_of }
 import ./textbook
 
 test "a line and its band, worked by hand" {
   // The line is 10 - x / 2, and each value is 1 away from it.
-  fitted = fit(study_of("A,0,9 A,0,11 A,4,7 A,4,9"), :separate)
+  fitted = fit(study_of(lot_a), :separate)
   expect fitted.lines[0].at(0.0) == 10.0 and fitted.lines[0].slope == -0.5
   expect fitted.squared_error == 4.0 and fitted.freedom == 2
 

@@ -4,7 +4,7 @@ import ./distributions
 import ./analysis { analyze }
 import ./evidence { Criteria }
 import ./readback { Drawn, Page, Ruler, is_inside, page_of, tolerance }
-import ./samples { Plan, at_least, study_of, testing_scatter }
+import ./samples { Plan, at_least, lot_a, study_of, testing_scatter }
 import ./shelf_life { Extension }
 import ./textbook
 
@@ -159,7 +159,7 @@ test "months that no package reached are dashed, though a pull counts there" {
 }
 
 test "the legend's two lines are the plot's" {
-  found = analyze(study_of("A,0,9 A,0,11 A,4,7 A,4,9"), at_least(5.0))
+  found = analyze(study_of(lot_a), at_least(5.0))
   page = page_of(found)
   labels = page.find("legend", "text").map(label => label.words)
   expect labels[1..3] == ["Trend over measured months", "Projected, with no measurements"]
@@ -202,7 +202,7 @@ test "the worst lot's drawn bound passes through the crossing's ring" (plan: Pla
 test "the axis grows to three times the cap to show a crossing" {
   (least, label, rings) =
     each((-24.0, "23.47 months", 1), (-25.0, "24.12 months, off the plot →", 0))
-  page = page_of(analyze(study_of("A,0,9 A,0,11 A,4,7 A,4,9"), at_least(least)))
+  page = page_of(analyze(study_of(lot_a), at_least(least)))
   expect page.find("milestones", "text")[2].words == "First crossing: {label}"
   expect page.find("crossing", "circle").size == rings
 }
@@ -219,7 +219,7 @@ test "the worst lot is drawn on top, and pooled lots only once" (plan: Plan) {
 }
 
 test "the trends are clipped to the grid" {
-  found = analyze(study_of("A,0,9 A,0,11 A,4,7 A,4,9"), at_least(5.0))
+  found = analyze(study_of(lot_a), at_least(5.0))
   source = draw(found, month_axis(found, 100.0, 900.0), "", none).content.text()
   expect source.contains("<clipPath id='plot'><polygon")
   expect source.contains("<g clip-path='url(#plot)'>\n<g class='trend'>")
@@ -296,7 +296,7 @@ test "each tolerance bound is where the textbook puts it, and dashed where its l
 }
 
 test "only with a coverage is there a double line, and the legend names it" {
-  study = study_of("A,0,9 A,0,11 A,4,7 A,4,9")
+  study = study_of(lot_a)
   expect page_of(analyze(study, at_least(0.0))).find("tolerance", "polyline").is_empty()
 
   page = page_of(analyze(study, Criteria { ..at_least(0.0), coverage: 0.975 }))

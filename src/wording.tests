@@ -3,10 +3,8 @@ import ./distributions
 import ./analysis { analyze }
 import ./evidence { Criteria }
 import ./pooling { Levels }
-import ./samples { Plan, at_least, study_of }
+import ./samples { Plan, at_least, lot_a, study_of }
 import ./shelf_life { Extension }
-
-const lot_a = "A,0,9 A,0,11 A,4,7 A,4,9"
 
 fn summaries(evidence: Evidence) -> List<Text> {
   sections(evidence, none).flat_map(section => section.findings.map(finding => finding.summary))
