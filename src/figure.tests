@@ -1,6 +1,6 @@
 // These tests read the finished SVG, and measure its shapes against its own labeled axes.
 import ./crossing { Limit, Side }
-import ./readback { is_inside, page_of, tolerance }
+import ./readback { is_inside, page_of, pixel_error }
 import ./analysis { analyze }
 import ./evidence { Criteria }
 import ./panel { lot_color }
@@ -29,9 +29,9 @@ test "every measurement and residual is drawn where the axes say, in its lot's c
       base = if plot == "residual-plot" { expected.mean(index, F64(taken.month)) } else { 0.0 }
       is_shared =
         found.study.lots.count(other => other.measurements.any(m => m.month == taken.month)) > 1
-      slack = if is_shared { 10.0 } else { tolerance }
+      slack = if is_shared { 10.0 } else { pixel_error }
       expect (drawn.points[0].x - ruler.x(F64(taken.month))).abs() < slack
-      expect (drawn.points[0].y - ruler.y(taken.value - base)).abs() < tolerance
+      expect (drawn.points[0].y - ruler.y(taken.value - base)).abs() < pixel_error
       expect drawn.get("fill") == lot_color(index)
     }
   }
@@ -90,8 +90,8 @@ test "the marks are at their months, and the crossing is on the limit" (plan: Pl
   ruler = page.ruler("trend-plot")
   shelf_life_x = page.find("shelf-life", "polyline")[0].points[0].x
   limit_start = page.find("limit", "polyline")[0].points[0]
-  expect (shelf_life_x - ruler.x(F64(life.months))).abs() < tolerance
-  expect (page.find("cap", "polyline")[0].points[0].x - ruler.x(F64(life.cap))).abs() < tolerance
+  expect (shelf_life_x - ruler.x(F64(life.months))).abs() < pixel_error
+  expect (page.find("cap", "polyline")[0].points[0].x - ruler.x(F64(life.cap))).abs() < pixel_error
   expect ruler.shows(limit_start, 0.0, limit.value)
 
   // No line or bound is drawn on the failing side before the shelf life ends.
@@ -102,7 +102,7 @@ test "the marks are at their months, and the crossing is on the limit" (plan: Pl
 
   if life.first_crossing() is :after(step) and ruler.x(F64(step) / 100.0) <= right {
     ring = page.find("crossing", "circle")[0].points[0]
-    expect (ring.x - ruler.x(F64(step) / 100.0)).abs() < tolerance
+    expect (ring.x - ruler.x(F64(step) / 100.0)).abs() < pixel_error
     expect (ring.y - limit_start.y).abs() < 1.0  // The crossing's month is rounded down.
   }
 }
@@ -111,7 +111,7 @@ test "the cap's mark counts from an early last pull, even if the bound sets the 
   criteria = Criteria { ..at_least(2.15), pull_window: 0.45 }
   page = page_of(analyze(study_of(samples.inward_pulls), criteria))
   pole = page.find("cap", "polyline")[0].points[0]
-  expect (pole.x - page.ruler("trend-plot").x(5.2)).abs() < tolerance
+  expect (pole.x - page.ruler("trend-plot").x(5.2)).abs() < pixel_error
   expect page.find("milestones", "text")[2].words == "Extension cap: 5.2 months"
 }
 

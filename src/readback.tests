@@ -91,12 +91,13 @@ fn place_of(ticks: [(F64, F64)], number: F64) -> F64 {
   start + (number - low) / (high - low) * (end - start)
 }
 
-pub const tolerance = 0.05  // In pixels. Coordinates are written to a hundredth of one.
+pub const pixel_error = 0.05  // Coordinates are written to a hundredth of a pixel.
 
 pub fn Ruler.x(self, month: F64) -> F64 { place_of(@months, month) }
 
 pub fn Ruler.shows(self, point: Point, month: F64, value: F64) -> Bool {
-  (point.x - @x(month)).abs() < tolerance and (point.y - place_of(@values, value)).abs() < tolerance
+  (point.x - @x(month)).abs() < pixel_error
+    and (point.y - place_of(@values, value)).abs() < pixel_error
 }
 
 pub fn Ruler.y(self, value: F64) -> F64 { place_of(@values, value) }
@@ -106,8 +107,9 @@ fn Ruler.month_at(self, x: F64) -> F64 { (x - @x(0.0)) / (@x(1.0) - @x(0.0)) }
 // Whether a point is within `slack` pixels above or below a curve. Rounding its x matters where the
 // curve is steep, and the ticks' own rounding grows with the distance beyond them.
 pub fn Ruler.is_on(self, point: Point, value_at: fn(F64) -> F64, slack: F64 = 0.0) -> Bool {
-  heights = [point.x - tolerance, point.x + tolerance].map(x => @y(value_at(@month_at(x)))).sorted()
+  heights =
+    [point.x - pixel_error, point.x + pixel_error].map(x => @y(value_at(@month_at(x)))).sorted()
   (bottom, top) = (@values[0].0, @values[@values.size - 1].0)
-  reach = slack + tolerance * max(1.0, ((point.y - bottom) / (top - bottom)).abs())
+  reach = slack + pixel_error * max(1.0, ((point.y - bottom) / (top - bottom)).abs())
   heights[0] - reach < point.y < heights[1] + reach
 }

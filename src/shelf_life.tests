@@ -1,11 +1,11 @@
 import ./samples { band_of }
 
-const at_least_zero = Limit { side: :lower, value: 0.0 }
+const lower_limit = Limit { side: :lower, value: 0.0 }
 const usual = Extension { months: 12, factor: 2 }
 
 // The shelf life of lots whose bounds reach the limit at these months.
 fn crossing_at(months: [F64], data_end: Age, extension: Extension = usual) -> ShelfLife {
-  longest_supported(months.map(month => band_of(month, -1.0)), at_least_zero, data_end, extension)
+  longest_supported(months.map(month => band_of(month, -1.0)), lower_limit, data_end, extension)
 }
 
 test "the shelf life is rounded down" {

@@ -18,9 +18,9 @@ pub fn Tolerance.factor(self, d: F64) -> F64 {
 pub data FactorTable { tolerance: Tolerance, first_log: F64, entries: List<F64> }
 
 const spacing = 0.0625  // In ln d.
-const window = 6
+const entries_used = 6
 
-// How many entries a window reaches back from a d in its middle gap.
+// How far those entries reach back from a d in their middle gap.
 const lead = 2.0
 
 pub fn Tolerance.tabulate(self, least_d: F64, most_d: F64) -> FactorTable {
@@ -30,7 +30,7 @@ pub fn Tolerance.tabulate(self, least_d: F64, most_d: F64) -> FactorTable {
 
   // Half a gap to spare keeps rounding from putting `least_d` outside.
   first_log = least_d.ln() - (lead + 0.5) * spacing
-  entries = List.filled_by(gaps + window, i => @factor((first_log + F64(i) * spacing).exp()))
+  entries = List.filled_by(gaps + entries_used, i => @factor((first_log + F64(i) * spacing).exp()))
   FactorTable { tolerance: self, first_log, entries }
 }
 
@@ -38,13 +38,13 @@ pub fn Tolerance.tabulate(self, least_d: F64, most_d: F64) -> FactorTable {
 pub fn FactorTable.at(self, d: F64) -> F64 {
   place = (d.ln() - @first_log) / spacing
   first = (place - lead).floor().to_int() else panic("d is finite and above 0")
-  if first < 0 or first > @entries.size - window { return @tolerance.factor(d) }
+  if first < 0 or first > @entries.size - entries_used { return @tolerance.factor(d) }
 
   // This is Neville's algorithm.
-  var values = [0.0; window]
-  for i in 0..window { values[i] = @entries[first + i] }
-  for degree in 1..window {
-    for i in 0..window - degree {
+  var values = [0.0; entries_used]
+  for i in 0..entries_used { values[i] = @entries[first + i] }
+  for degree in 1..entries_used {
+    for i in 0..entries_used - degree {
       values[i] += (values[i + 1] - values[i]) * ((place - F64(first + i)) / F64(degree))
     }
   }

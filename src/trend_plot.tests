@@ -3,7 +3,7 @@ import ./crossing { Limit, Side }
 import ./distributions
 import ./analysis { analyze }
 import ./evidence { Criteria }
-import ./readback { Drawn, Page, Ruler, is_inside, page_of, tolerance }
+import ./readback { Drawn, Page, Ruler, is_inside, page_of, pixel_error }
 import ./samples { Plan, at_least, lot_a, study_of, testing_scatter }
 import ./shelf_life { Extension }
 import ./textbook
@@ -120,7 +120,8 @@ fn expect_solid_between(page: Page, found: Evidence, lot: Size, first: F64, last
 
   for index, part in parts {
     (from, to) = ends_of(part.band.points.sorted_by(point => point.x))
-    expect (from - borders[index]).abs() < tolerance and (to - borders[index + 1]).abs() < tolerance
+    expect (from - borders[index]).abs() < pixel_error
+      and (to - borders[index + 1]).abs() < pixel_error
 
     var lines: List<Drawn> = [part.line, part.bound]
     if found.criteria.coverage is not none { lines.push(tolerance_lines(page, found, lot)[index]) }
@@ -188,8 +189,9 @@ fn expect_ring_on_bound(found: Evidence) {
   x = ruler.x(found.shelf_life.first_crossing().month() else F64.infinity())
   expect rings.size == if x <= right { 1 } else { 0 }
   for ring in rings {
-    heights = [max(x - tolerance, left), x + tolerance].map(near => height_at(bound, near)).sorted()
-    expect (ring.x - x).abs() < tolerance and heights[0] - unseen < ring.y < heights[1] + unseen
+    heights =
+      [max(x - pixel_error, left), x + pixel_error].map(near => height_at(bound, near)).sorted()
+    expect (ring.x - x).abs() < pixel_error and heights[0] - unseen < ring.y < heights[1] + unseen
     expect ends_of(page.find("crossing", "polyline")[0].points) == (ring.x, ring.x)
     expect is_inside(ring, page.area("trend-plot"))
   }
