@@ -74,10 +74,14 @@ pub fn analyze(logged: Study, criteria: Criteria) -> Evidence {
     breaks_ties(result.shelf_life.worst, result.bands, result.shelf_life.crossings, criteria.limit)
   }
 
-  // The cap counts from the lot whose data ends first.
+  // The cap counts from the lot whose data ends first, and the sentences are given its name.
   claim if succeeds {
     result.data_end.is_earliest_of(logged, scheduled)
       and criteria.extension.ends_at(result.shelf_life.cap, result.data_end.month)
+  }
+
+  claim if succeeds {
+    result.youngest_lot().name == scheduled.lots[result.data_end.lot].name
   }
 
   // Whatever sets the result, the cap is within what every lot allows, as logged and as counted.

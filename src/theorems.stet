@@ -29,6 +29,16 @@ pub proof fn window_is_as_retyping(logged: Study, criteria: Criteria) {
       life.limited_by == :extension
     }
   }
+
+  if analyze(logged, criteria) returns found and analyze(scheduled, no_window) returns retyped {
+    // Both have the same first crossing, so only their caps can set them apart.
+    (life, uncut) = (found.shelf_life, retyped.shelf_life)
+    prove life.first_crossing() == uncut.first_crossing()
+    prove found.data_end.month <= retyped.data_end.month
+    prove life.cap <= uncut.cap
+    prove is_allowed(uncut.months, logged, criteria.extension)
+      == criteria.extension.allows(uncut.months, found.data_end.month)
+  }
 }
 
 spec fn has_same_bounds(found: Evidence, other: Evidence) -> Bool {
@@ -51,8 +61,12 @@ pub proof fn coverage_never_lengthens(study: Study, criteria: Criteria) {
 
   if analyze(study, criteria) returns found
       and analyze(study, Criteria { ..criteria, coverage: none }) returns for_mean {
+    // The pooling is the same, so each lot has the same band for its mean both times.
     prove identical(found.decision, for_mean.decision)
     prove every i, band in for_mean.bands { is_mean_part(band, found.bands[i]) }
+
+    // If the coverage gave longer, the bands for the mean would support one more month than they
+    // do.
     prove for_mean.shelf_life.months >= 0
     if found.shelf_life.months > for_mean.shelf_life.months {
       mean_supports_as_much(
@@ -67,12 +81,14 @@ pub proof fn coverage_never_lengthens(study: Study, criteria: Criteria) {
   }
 }
 
+// Whether `part` is `whole` without its tolerance bound.
 spec fn is_mean_part(part: Band, whole: Band) -> Bool {
   identical(part.line, whole.line)
     and identical(part.t_times_scatter, whole.t_times_scatter)
     and part.factors is none
 }
 
+// Months that are supported still are if there are fewer, and the tolerance bounds are left out.
 proof fn mean_supports_as_much(
   months: Int,
   fewer: Int,
