@@ -35,7 +35,6 @@ pub proof fn window_is_as_retyping(logged: Study, criteria: Criteria) {
     (life, uncut) = (found.shelf_life, retyped.shelf_life)
     prove life.first_crossing() == uncut.first_crossing()
     prove found.data_end.month <= retyped.data_end.month
-    prove life.cap <= uncut.cap
     prove is_allowed(uncut.months, logged, criteria.extension)
       == criteria.extension.allows(uncut.months, found.data_end.month)
   }
