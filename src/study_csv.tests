@@ -66,6 +66,7 @@ test "a bad cell is refused with its line and column" {
     (",0,", Column.lot),
     ("A,,", Column.month),
     ("A\u{1b},0,1", Column.lot),
+    ("A\u{200e},0,1", Column.lot),
     ("A,,1", Column.month),
     ("A,-0.00001,1", Column.month),
     ("A,1201,1", Column.month),
